@@ -1,0 +1,19 @@
+# Notes
+
+## Open questions about the spec
+- **What is the pattern of a group with two equal readings?** The spec doesn't say. Such groups are
+  counted apart and left out of the measures, since the usual rule, that the earlier reading is the
+  lower, makes a flat signal look as if it rose. A caller can ask for that rule in counts and entropy.
+- **How many readings are "enough"?** We take it to mean that pure noise would be called meaningful
+  at most once in 100 times, or at a rate that the caller chooses. The bound that's used allows for
+  overlapping groups, ties and gaps, so it waits several times longer than clean data strictly needs.
+- **May a wide spacing step over a gap?** We take "no pattern spans a gap" strictly, so it may not,
+  even if none of the group's own readings is missing.
+
+## Rules that must always hold
+1. Every group of my readings is counted once, under the pattern that it really has.
+2. Changing my units or scale, in any way that keeps the values in order, changes no count.
+3. However I cut my readings into chunks, joining them gives exactly the counts of one pass.
+4. No pattern is made of readings from both sides of a gap.
+5. I'm not told that a missing pattern means something until I have enough readings to expect it.
+6. Equal readings never pass for a rise or a fall, unless I ask for that.

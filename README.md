@@ -1,0 +1,4 @@
+# updown
+
+A Stet package that counts the rank patterns of a few consecutive readings, to measure irregularity
+and time asymmetry.
