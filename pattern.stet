@@ -1,0 +1,91 @@
+// The order of a small group of readings, such as low, high, middle.
+
+// The number of readings in a group. A tally has two counters for each of the length! patterns,
+// which take 58 MB at a length of 10 and would take 639 MB at 11.
+pub type Length = Int where 2 <= it <= 10
+
+// The distance from one reading of a group to the next. No list can hold more than 2^48 readings.
+pub type Spacing = Int where 1 <= it <= 1 << 48
+
+// `index` is the pattern's position in `Pattern.all(length)`.
+pub data Pattern { length: Length, index: Int } where 0 <= index < pattern_count(length)
+
+// Prints the ranks, so that low, high, middle is 021.
+pub Pattern is Shown {
+  fn text(self) -> Text { @ranks().map(rank => "{rank}").join("") }
+}
+
+// The number of orders that a group can be in, which is the factorial of its length.
+pub table pattern_count(length: Length) -> Int {
+  2  => 2
+  3  => 6
+  4  => 24
+  5  => 120
+  6  => 720
+  7  => 5_040
+  8  => 40_320
+  9  => 362_880
+  10 => 3_628_800
+}
+
+// Returns the pattern of an example, such as [1, 9, 5] for low, high, middle. It returns none if
+// two values are equal, if one is NaN, or if their number isn't a Length.
+pub fn Pattern.like<T: Ordered>(example: [T]) -> Pattern? {
+  length = try Length.of(example.size)
+  if example.any(value => is_unordered(value)) or has_tie(example, length, 1) { return none }
+  Pattern { length, index: pattern_index(example, length, 1) }
+}
+
+// Lists the patterns of one length in dictionary order, from always rising to always falling.
+pub fn Pattern.all(length: Length) -> List<Pattern> {
+  List.filled_by(pattern_count(length), index => Pattern { length, index })
+}
+
+// Returns the rank of each reading, from the earliest to the latest. The lowest has rank 0.
+pub fn Pattern.ranks(self) -> List<Int> {
+  var unused = List.filled_by(@length, rank => rank), ranks = List<Int>()
+  var place_value = pattern_count(@length)
+  for choices in reverse 1..=@length {
+    place_value /= choices
+    ranks.push(unused.remove(@index / place_value % choices))
+  }
+
+  ranks
+}
+
+// Returns the pattern that the same readings have when time runs backward.
+pub fn Pattern.reversed(self) -> Pattern {
+  Pattern { length: @length, index: pattern_index(@ranks().reversed(), @length, 1) }
+}
+
+// A NaN isn't below, above or equal to anything, even itself, so it has no rank.
+pub fn is_unordered<T: Ordered>(value: T) -> Bool { value != value }
+
+// Returns the index of the pattern of the group that starts a window. Of two equal readings, the
+// earlier is taken as the lower. The index is the group's Lehmer code, which has a digit for each
+// reading that says how many later ones are below it.
+pub fn pattern_index<T: Ordered>(window: [T], length: Length, spacing: Spacing) -> Int {
+  require (length - 1) * spacing < window.size
+
+  var index = 0
+  for i in 0..length {
+    var below = 0
+    for j in i + 1..length { below += Int(window[j * spacing] < window[i * spacing]) }
+    index = index * (length - i) + below
+  }
+
+  index
+}
+
+// Says whether the group that starts a window has two equal readings.
+pub fn has_tie<T: Ordered>(window: [T], length: Length, spacing: Spacing) -> Bool {
+  require (length - 1) * spacing < window.size
+
+  for i in 0..length {
+    for j in i + 1..length {
+      if window[j * spacing] == window[i * spacing] { return true }
+    }
+  }
+
+  false
+}
