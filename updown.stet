@@ -4,7 +4,12 @@
 pub module
 
 import ./pattern
+import ./summary
+import ./tally
 
+pub type Summary<T: Ordered + Copy + Owned> = summary.Summary<T>
+pub type Tally = tally.Tally
+pub type Ties = tally.Ties
+pub type Pattern = pattern.Pattern
 pub type Length = pattern.Length
 pub type Spacing = pattern.Spacing
-pub type Pattern = pattern.Pattern

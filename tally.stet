@@ -1,0 +1,55 @@
+// The counts of each pattern at one spacing.
+
+import ./pattern { Length, Pattern, Spacing, has_tie, pattern_count, pattern_index }
+
+// What to make of a group in which two readings are equal. `earlier_is_lower` is the rule of Bandt
+// and Pompe and of most other packages, under which a flat signal is always rising.
+pub type Ties = left_out | earlier_is_lower
+
+// Each list has a count for every pattern, by its index. A group with a tie is counted in `tied`,
+// under the pattern that it has if the earlier of two equal readings is the lower.
+pub type Tally {
+  pub readonly length: Length,
+  pub readonly spacing: Spacing,
+  untied: List<Size>,
+  tied: List<Size>,
+} where untied.size == pattern_count(length) and tied.size == untied.size
+
+Tally is Equal
+
+internal fn Tally.new(length: Length, spacing: Spacing) -> Tally {
+  zeros = List.filled(pattern_count(length), Size(0))
+  Tally { length, spacing, untied: zeros, tied: zeros }
+}
+
+// The distance from a group's first reading to its last.
+pub fn Tally.span(self) -> Int { (@length - 1) * @spacing }
+
+// Counts the group that reaches from a window's first reading to its last.
+internal fn Tally.record<T: Ordered>(edit self, window: [T]) {
+  require window.size == @span() + 1
+
+  index = pattern_index(window, @length, @spacing)
+  if has_tie(window, @length, @spacing) { @tied[index] += 1 } else { @untied[index] += 1 }
+}
+
+// Returns the number of groups that had a pattern, which has to be of this tally's length.
+pub fn Tally.count(self, pattern: Pattern, ties: Ties = :left_out) -> Int {
+  require pattern.length == @length
+
+  match ties {
+    :left_out => @untied[pattern.index]
+    :earlier_is_lower => @untied[pattern.index] + @tied[pattern.index]
+  }
+}
+
+// Returns the count of every pattern, in the order of `Pattern.all`.
+pub fn Tally.counts(self, ties: Ties = :left_out) -> List<Int> {
+  Pattern.all(@length).map(pattern => @count(pattern, ties))
+}
+
+// The number of groups whose readings all differ.
+pub fn Tally.untied_groups(self) -> Int { @untied.sum() }
+
+// The number of groups in which two readings are equal.
+pub fn Tally.tied_groups(self) -> Int { @tied.sum() }

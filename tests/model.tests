@@ -1,0 +1,43 @@
+// A slow, plain way to count patterns, which ranks a group by sorting it.
+
+import updown { Pattern, Summary, Ties }
+
+// These are small so that generated series have many groups, with and without ties.
+pub type Level = Int where 0 <= it <= 15
+pub type ShortLength = Int where 2 <= it <= 5
+pub type ShortSpacing = Int where 1 <= it <= 4
+
+// Checks every count of a summary of some readings, in which none stands for a gap.
+pub fn expect_counts(summary: Summary<Int>, readings: [Int?]) {
+  for tally in summary.tallies {
+    for ties in Ties.all {
+      expected = model_counts(readings, tally.length, tally.spacing, ties)
+      expect tally.counts(ties)
+        == Pattern.all(tally.length).map(pattern => expected.get(pattern.ranks()) else 0)
+    }
+  }
+}
+
+fn model_counts(readings: [Int?], length: Int, spacing: Int, ties: Ties) -> Map<List<Int>, Int> {
+  var counts = Map<List<Int>, Int>()
+  for run in readings.split_where(reading => reading is none) {
+    values = run.filter_map(reading => reading)
+    for start in 0..values.size - (length - 1) * spacing {
+      group = List.filled_by(length, i => values[start + i * spacing])
+      if ties is :earlier_is_lower or Set.of(group).size == length {
+        counts.increment(ranks_by_sorting(group))
+      }
+    }
+  }
+
+  counts
+}
+
+fn ranks_by_sorting(group: [Int]) -> List<Int> {
+  var ranks = List.filled(group.size, 0)
+  for rank, position in List.filled_by(group.size, i => i).sorted_by(i => group[i]) {
+    ranks[position] = rank
+  }
+
+  ranks
+}
