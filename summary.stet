@@ -1,6 +1,6 @@
 // Counts the patterns in a series of readings, at several spacings at once.
 
-import ./pattern { Length, Spacing }
+import ./pattern { Length, Spacing, is_unordered }
 import ./tally { Tally }
 
 // The pattern counts of a series. Its size depends on the length and spacings of the groups, and
@@ -8,9 +8,13 @@ import ./tally { Tally }
 pub type Summary<T: Ordered + Copy + Owned> {
   // There's one for each spacing, in the order that they were given.
   pub readonly tallies: List<Tally>,
+  // The number of readings, not counting gaps.
+  pub readonly readings: Size,
+  // The number of NaNs and calls of `push_gap`.
+  pub readonly gaps: Size,
   // The widest span of any group.
   reach: Size,
-  // The latest readings, which groups that are still to come may need.
+  // The latest readings since the last gap, which groups that are still to come may need.
   tail: List<T>,
 }
 
@@ -26,11 +30,14 @@ pub fn Summary.of(values: [T], length: Length, spacings: [Spacing]) -> Summary<T
 pub fn Summary.new(length: Length, spacings: [Spacing]) -> Summary<T> {
   tallies = spacings.map(spacing => Tally.new(length, spacing))
   reach = tallies.map(tally => tally.span()).max() else 0
-  Summary { tallies, reach, tail: [] }
+  Summary { tallies, readings: 0, gaps: 0, reach, tail: [] }
 }
 
-// Adds the next reading.
+// Adds the next reading. A NaN has no rank, so it's taken as a gap.
 pub fn Summary.push(edit self, take value: T) {
+  if is_unordered(value) { return @push_gap() }
+
+  @readings += 1
   @tail.push(value)
   for edit tally in @tallies {
     start = @tail.size - 1 - tally.span()
@@ -38,6 +45,12 @@ pub fn Summary.push(edit self, take value: T) {
   }
 
   forget_old(edit @tail, @reach)
+}
+
+// Marks a place where readings are missing. No group has readings from both sides of it.
+pub fn Summary.push_gap(edit self) {
+  @gaps += 1
+  @tail.clear()
 }
 
 // Adds the next readings, from the earliest to the latest.

@@ -1,14 +1,30 @@
 // A slow, plain way to count patterns, which ranks a group by sorting it.
 
-import updown { Pattern, Summary, Ties }
+import updown { Length, Pattern, Spacing, Summary, Ties }
 
 // These are small so that generated series have many groups, with and without ties.
 pub type Level = Int where 0 <= it <= 15
 pub type ShortLength = Int where 2 <= it <= 5
 pub type ShortSpacing = Int where 1 <= it <= 4
 
-// Checks every count of a summary of some readings, in which none stands for a gap.
+// Turns generated levels into readings, in which none stands for a gap.
+pub fn with_gaps(levels: [Level]) -> List<Int?> {
+  levels.map(level => if level == 7 { none } else { some(Int(level)) })
+}
+
+pub fn summarize(readings: [Int?], length: Length, spacings: [Spacing]) -> Summary<Int> {
+  var summary = Summary<Int>.new(length, spacings)
+  for reading in readings {
+    if reading is some(value) { summary.push(value) } else { summary.push_gap() }
+  }
+
+  summary
+}
+
+// Checks every count of a summary of some readings.
 pub fn expect_counts(summary: Summary<Int>, readings: [Int?]) {
+  expect summary.gaps == readings.count(reading => reading is none)
+  expect summary.readings + summary.gaps == readings.size
   for tally in summary.tallies {
     for ties in Ties.all {
       expected = model_counts(readings, tally.length, tally.spacing, ties)
