@@ -14,8 +14,19 @@ pub type Summary<T: Ordered + Copy + Owned> {
   pub readonly gaps: Size,
   // The widest span of any group.
   reach: Size,
+  // The earliest readings, up to `reach` of them or the first gap, which a join needs.
+  head: List<T>,
   // The latest readings since the last gap, which groups that are still to come may need.
   tail: List<T>,
+}
+
+// The failure of a join whose summaries don't count the same groups.
+pub data Mismatch {}
+
+pub Mismatch is Shown {
+  fn text(self) -> Text {
+    "summaries can only be joined if they have the same length and spacings"
+  }
 }
 
 // Summarizes a series in groups of `length` readings. At a spacing of 1 a group's readings are
@@ -30,7 +41,7 @@ pub fn Summary.of(values: [T], length: Length, spacings: [Spacing]) -> Summary<T
 pub fn Summary.new(length: Length, spacings: [Spacing]) -> Summary<T> {
   tallies = spacings.map(spacing => Tally.new(length, spacing))
   reach = tallies.map(tally => tally.span()).max() else 0
-  Summary { tallies, readings: 0, gaps: 0, reach, tail: [] }
+  Summary { tallies, readings: 0, gaps: 0, reach, head: [], tail: [] }
 }
 
 // Adds the next reading. A NaN has no rank, so it's taken as a gap.
@@ -38,6 +49,7 @@ pub fn Summary.push(edit self, take value: T) {
   if is_unordered(value) { return @push_gap() }
 
   @readings += 1
+  if @gaps == 0 and @head.size < @reach { @head.push(value) }
   @tail.push(value)
   for edit tally in @tallies {
     start = @tail.size - 1 - tally.span()
@@ -56,6 +68,33 @@ pub fn Summary.push_gap(edit self) {
 // Adds the next readings, from the earliest to the latest.
 pub fn Summary.extend(edit self, values: [T]) {
   for value in values { @push(value) }
+}
+
+// Adds the summary of the chunk that comes straight after this one, as if its readings had been
+// pushed here. If readings are missing between the two, call `push_gap` first.
+pub fn Summary.join(edit self, later: Summary<T>) fails Mismatch {
+  if not @counts_same_groups(later) { fail Mismatch {} }
+
+  seam = @tail + later.head
+  for at, edit tally in @tallies {
+    tally.add(later.tallies[at])
+    tally.record_across(seam, @tail.size)
+  }
+
+  if @gaps == 0 { @head.extend(later.head.first_items(@reach - @head.size)) }
+
+  // A chunk that's too short to fill the tail leaves some earlier readings within reach.
+  is_short = later.gaps == 0 and later.readings < @reach
+  @tail = if is_short { seam } else { later.tail }
+  forget_old(edit @tail, @reach)
+  @readings += later.readings
+  @gaps += later.gaps
+}
+
+fn Summary.counts_same_groups(self, other: Summary<T>) -> Bool {
+  @tallies.size == other.tallies.size and every at, tally in @tallies {
+    tally.length == other.tallies[at].length and tally.spacing == other.tallies[at].spacing
+  }
 }
 
 // Returns the counts at a spacing, or none if it isn't one of this summary's.

@@ -33,6 +33,23 @@ internal fn Tally.record<T: Ordered>(edit self, window: [T]) {
   if has_tie(window, @length, @spacing) { @tied[index] += 1 } else { @untied[index] += 1 }
 }
 
+// Counts the groups of a run of readings that start before `cut` and end at it or after it.
+internal fn Tally.record_across<T: Ordered>(edit self, run: [T], cut: Size) {
+  span = @span()
+  for start in max(cut - span, 0)..min(cut, run.size - span) {
+    @record(run[start..start + span + 1])
+  }
+}
+
+internal fn Tally.add(edit self, other: Tally) {
+  require other.length == @length
+
+  for index in 0..@untied.size {
+    @untied[index] += other.untied[index]
+    @tied[index] += other.tied[index]
+  }
+}
+
 // Returns the number of groups that had a pattern, which has to be of this tally's length.
 pub fn Tally.count(self, pattern: Pattern, ties: Ties = :left_out) -> Int {
   require pattern.length == @length

@@ -13,3 +13,4 @@ pub type Ties = tally.Ties
 pub type Pattern = pattern.Pattern
 pub type Length = pattern.Length
 pub type Spacing = pattern.Spacing
+pub type Mismatch = summary.Mismatch
