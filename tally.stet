@@ -1,5 +1,7 @@
 // The counts of each pattern at one spacing.
 
+part measures
+
 import ./pattern { Length, Pattern, Spacing, has_tie, pattern_count, pattern_index }
 
 // What to make of a group in which two readings are equal. `earlier_is_lower` is the rule of Bandt

@@ -1,6 +1,6 @@
 // A slow, plain way to count patterns, which ranks a group by sorting it.
 
-import updown { Length, Pattern, Spacing, Summary, Ties }
+import updown { Length, Pattern, Spacing, Summary, Tally, Ties }
 
 // These are small so that generated series have many groups, with and without ties.
 pub type Level = Int where 0 <= it <= 15
@@ -19,6 +19,11 @@ pub fn summarize(readings: [Int?], length: Length, spacings: [Spacing]) -> Summa
   }
 
   summary
+}
+
+// Counts the groups of neighbors.
+pub fn tally_of<T: Ordered + Copy + Owned>(values: [T], length: Length) -> Tally {
+  Summary.of(values, length, [1]).tallies[0]
 }
 
 // Checks every count of a summary of some readings.

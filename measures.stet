@@ -1,0 +1,48 @@
+// Scores that are worked out from a tally. Each is none if there are no groups to base it on.
+
+part of tally
+
+// Returns the permutation entropy, from 0 if all groups have one pattern to 1 if every pattern is
+// equally common. It reads low until there are many more groups than patterns.
+pub fn Tally.entropy(self, ties: Ties = :left_out) -> F64? {
+  // Rounding can leave equal counts a hair above 1.
+  min(try @entropy_bits(ties) / F64(pattern_count(@length)).log2(), 1.0)
+}
+
+// Returns the permutation entropy in bits, from 0 to log2(length!).
+pub fn Tally.entropy_bits(self, ties: Ties = :left_out) -> F64? {
+  shares = try @shares(ties)
+  shares.sum(share => if share > 0.0 { share * (1.0 / share).log2() } else { 0.0 })
+}
+
+// Says how far apart two mixes of patterns of one length are, from 0 if each pattern has the same
+// share of both to 1 if they have none in common. This is the total variation distance.
+pub fn Tally.distance(self, other: Tally, ties: Ties = :left_out) -> F64? {
+  require other.length == @length
+
+  distance_between(@counts(ties), other.counts(ties))
+}
+
+// Returns the fraction of the groups that had each pattern, in the order of `Pattern.all`.
+pub fn Tally.shares(self, ties: Ties = :left_out) -> List<F64>? {
+  counts = @counts(ties)
+  total = counts.sum()
+  if total == 0 { return none }
+  counts.map(count => F64(count) / F64(total))
+}
+
+// The shares are put over a common denominator, so that only the last step rounds.
+fn distance_between(ours: [Int], theirs: [Int]) -> F64? {
+  require ours.size == theirs.size
+
+  our_total = i128(ours.sum())
+  their_total = i128(theirs.sum())
+  if our_total == 0 or their_total == 0 { return none }
+
+  var excess: i128 = 0
+  for index, count in ours {
+    excess += max(count * their_total - theirs[index] * our_total, 0)
+  }
+
+  F64(excess) / F64(our_total * their_total)
+}

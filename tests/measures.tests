@@ -1,0 +1,50 @@
+import random
+import ./model { Level, ShortLength, tally_of }
+
+// Bandt and Pompe give 0.918 and 1.522 bits.
+test "the published example has the published entropies" {
+  series = [4, 7, 9, 10, 6, 11, 3]
+  expect tally_of(series, 2).entropy_bits()?.to_fixed(6) == "0.918296"
+  expect tally_of(series, 3).entropy_bits()?.to_fixed(6) == "1.521928"
+  expect tally_of(series, 3).entropy()?.to_fixed(6) == "0.588762"
+}
+
+test "a ramp scores 0, an even mix scores 1, and noise nearly does" {
+  expect tally_of([1, 2, 3, 4], 3).entropy()?.bits() == 0
+  expect tally_of([1, 2, 1], 2).entropy() == 1.0
+
+  var rng = random.new(1)
+  expect tally_of(List.filled_by(10_000, _ => rng.float()), 4).entropy()?.to_fixed(2) == "1.00"
+}
+
+test "with no groups there are no scores" {
+  tally = tally_of(List.filled(each(0, 2, 9), 5), 3)
+  ramp = tally_of([1, 2, 3], 3)
+  expect tally.shares() is none and tally.entropy() is none and tally.entropy_bits() is none
+  expect tally.distance(ramp) is none and ramp.distance(tally) is none
+}
+
+test "ties are scored only when the caller asks" {
+  stairs = tally_of([3, 3, 2, 2, 1], 2)
+  expect stairs.entropy() == 0.0 and stairs.entropy(:earlier_is_lower) == 1.0
+
+  slope = tally_of([3, 2, 1], 2)
+  expect stairs.distance(slope) == 0.0
+  expect stairs.distance(slope, :earlier_is_lower) == 0.5
+  expect slope.distance(stairs, :earlier_is_lower) == 0.5
+}
+
+test "distance compares shares, whatever the sizes of the series" {
+  ramp = tally_of([1, 2, 3], 2)
+  expect ramp.distance(tally_of([5, 6, 7, 8, 9], 2)) == 0.0
+  expect ramp.distance(tally_of([5, 6, 7, 8, 0], 2)) == 0.25
+  expect ramp.distance(tally_of([9, 8], 2)) == 1.0
+}
+
+test "entropy and distance are from 0 to 1" (a: [Level], b: [Level], length: ShortLength) {
+  tally = tally_of(a, length)
+  other = tally_of(b, length)
+  if tally.entropy() is some(entropy) { expect 0.0 <= entropy <= 1.0 }
+  if tally.distance(other) is some(distance) { expect 0.0 <= distance <= 1.0 }
+  expect tally.distance(other) == other.distance(tally)
+}
