@@ -23,6 +23,26 @@ pub fn Tally.distance(self, other: Tally, ties: Ties = :left_out) -> F64? {
   distance_between(@counts(ties), other.counts(ties))
 }
 
+// Returns the distance between the series and itself played backward. It's 0 if every pattern is as
+// common as its reverse, and 1 if no pattern's reverse ever occurs. Chance alone makes it read high
+// until there are many more groups than patterns. Groups with ties are left out.
+pub fn Tally.time_asymmetry(self) -> F64? {
+  var backward = List.filled(pattern_count(@length), 0)
+  for pattern in @seen() { backward[pattern.reversed().index] = @count(pattern) }
+  distance_between(@counts(), backward)
+}
+
+// Returns the share of the steps within groups that rise, less the share that fall, from -1 to 1.
+// It's positive for a series that climbs slowly and drops quickly. Groups with ties are left out.
+pub fn Tally.rise_balance(self) -> F64? {
+  steps = @untied_groups() * (@length - 1)
+  if steps == 0 { return none }
+
+  rises = @seen().sum(pattern => pattern.rises() * @count(pattern))
+  falls = steps - rises
+  F64(rises - falls) / F64(steps)
+}
+
 // Returns the fraction of the groups that had each pattern, in the order of `Pattern.all`.
 pub fn Tally.shares(self, ties: Ties = :left_out) -> List<F64>? {
   counts = @counts(ties)

@@ -58,6 +58,14 @@ pub fn Pattern.reversed(self) -> Pattern {
   Pattern { length: @length, index: pattern_index(@ranks().reversed(), @length, 1) }
 }
 
+// Returns how many of the steps from one reading to the next go up.
+pub fn Pattern.rises(self) -> Int {
+  ranks = @ranks()
+  var rises = 0
+  for i in 1..ranks.size { rises += Int(ranks[i - 1] < ranks[i]) }
+  rises
+}
+
 // A NaN isn't below, above or equal to anything, even itself, so it has no rank.
 pub fn is_unordered<T: Ordered>(value: T) -> Bool { value != value }
 

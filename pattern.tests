@@ -2,6 +2,7 @@ expect Pattern.like([1, 9, 5])?.ranks() == [0, 2, 1]
 expect Pattern.like(["pear", "apple", "quince", "fig"])?.ranks() == [2, 0, 3, 1]
 expect "{Pattern.all(3)}" == "[012, 021, 102, 120, 201, 210]"
 expect "{Pattern.all(3).map(pattern => pattern.reversed())}" == "[210, 120, 201, 021, 102, 012]"
+expect Pattern.all(3).map(pattern => pattern.rises()) == [2, 1, 1, 1, 1, 0]
 
 test "an example with no strict order has no pattern" {
   expect Pattern.like([4, 7, 4]) is none

@@ -67,6 +67,11 @@ pub fn Tally.counts(self, ties: Ties = :left_out) -> List<Int> {
   Pattern.all(@length).map(pattern => @count(pattern, ties))
 }
 
+// Lists the patterns that some group without a tie has had.
+pub fn Tally.seen(self) -> List<Pattern> {
+  Pattern.all(@length).filter(pattern => @count(pattern) > 0)
+}
+
 // The number of groups whose readings all differ.
 pub fn Tally.untied_groups(self) -> Int { @untied.sum() }
 

@@ -22,6 +22,7 @@ test "with no groups there are no scores" {
   ramp = tally_of([1, 2, 3], 3)
   expect tally.shares() is none and tally.entropy() is none and tally.entropy_bits() is none
   expect tally.distance(ramp) is none and ramp.distance(tally) is none
+  expect tally.time_asymmetry() is none and tally.rise_balance() is none
 }
 
 test "ties are scored only when the caller asks" {
@@ -47,4 +48,36 @@ test "entropy and distance are from 0 to 1" (a: [Level], b: [Level], length: Sho
   if tally.entropy() is some(entropy) { expect 0.0 <= entropy <= 1.0 }
   if tally.distance(other) is some(distance) { expect 0.0 <= distance <= 1.0 }
   expect tally.distance(other) == other.distance(tally)
+}
+
+test "a sawtooth is asymmetric in time, and a triangle wave isn't" {
+  sawtooth = tally_of([0, 1, 2, 3, 0, 1, 2, 3, 0, 1], 3)
+  expect sawtooth.time_asymmetry() == 1.0 and sawtooth.rise_balance() == 0.5
+
+  triangle = tally_of([0, 1, 2, 3, 2, 1, 0], 3)
+  expect triangle.time_asymmetry() == 0.0 and triangle.rise_balance() == 0.0
+}
+
+test "a series can be asymmetric though it rises as often as it falls" {
+  zigzag = tally_of([0, 2, 1, 4, 3, 6], 3)
+  expect zigzag.time_asymmetry() == 1.0 and zigzag.rise_balance() == 0.0
+}
+
+test "for pairs, asymmetry is the size of the balance" (levels: [Level]) {
+  tally = tally_of(levels, 2)
+  expect tally.time_asymmetry() == tally.rise_balance()?.abs()
+}
+
+test "playing a series backward swaps its rises and falls" (levels: [Level], length: ShortLength) {
+  forward = tally_of(levels, length)
+  backward = tally_of(levels.reversed(), length)
+  expect forward.time_asymmetry() == forward.distance(backward)
+  expect forward.rise_balance() == backward.rise_balance().map(balance => -balance)
+}
+
+test "ties never make a palindrome look asymmetric" (levels: [Level], length: ShortLength) {
+  tally = tally_of(levels + levels.reversed(), length)
+  if tally.untied_groups() > 0 {
+    expect tally.time_asymmetry() == 0.0 and tally.rise_balance() == 0.0
+  }
 }
