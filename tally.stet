@@ -1,6 +1,6 @@
 // The counts of each pattern at one spacing.
 
-part measures
+part measures, missing
 
 import ./pattern { Length, Pattern, Spacing, has_tie, pattern_count, pattern_index }
 

@@ -14,3 +14,5 @@ pub type Pattern = pattern.Pattern
 pub type Length = pattern.Length
 pub type Spacing = pattern.Spacing
 pub type Mismatch = summary.Mismatch
+pub type Missing = tally.Missing
+pub type Odds = tally.Odds

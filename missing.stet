@@ -1,0 +1,39 @@
+// Decides whether the patterns that haven't occurred say anything about the series.
+
+part of tally
+
+// A risk, as in "one in 100".
+pub type Odds = Int where it >= 2
+
+pub type Missing =
+  // Every pattern has occurred.
+  | all_seen
+  // Some haven't, which may be chance. This many more groups without ties are needed to tell.
+  | too_early(Int)
+  // These haven't occurred, though noise would almost surely have shown every pattern by now.
+  | meaningful(List<Pattern>)
+
+// Reports the patterns that no group without a tie has had. For readings that are drawn
+// independently from one distribution, the risk of `meaningful` is at most one in `one_in`, however
+// often this tally is asked as it grows.
+pub fn Tally.missing(self, one_in: Odds = 100) -> Missing {
+  unseen = Pattern.all(@length).filter(pattern => @count(pattern) == 0)
+  if unseen.is_empty() { return :all_seen }
+
+  shortfall = @groups_needed(one_in) - @untied_groups()
+  if shortfall > 0 { :too_early(shortfall) } else { :meaningful(unseen) }
+}
+
+// Returns how many groups without ties it takes for a missing pattern to be meaningful.
+//
+// Groups that overlap aren't independent, but they can be dealt into n = length sets, within which
+// none do. Of g groups, some set gets at least g/n. With k patterns, the chance that the first g/n
+// groups of any set miss any pattern is at most n * k * exp(-g / (n * k)). That's within the risk
+// once g >= n * k * ln(n * k * one_in).
+pub fn Tally.groups_needed(self, one_in: Odds = 100) -> Int {
+  ways_to_miss = @length * pattern_count(@length)
+
+  // A number's natural logarithm is less than 0.7 for each of its bits.
+  bits = ways_to_miss.bit_width() + one_in.bit_width()
+  (ways_to_miss * bits * 7).ceil_div(10)
+}

@@ -1,0 +1,60 @@
+import random
+import updown { Odds, Pattern, Summary }
+import ./model { ShortLength, tally_of }
+
+fn ramp(size: Size) -> List<Int> { List.filled_by(size, i => i) }
+
+test "missing patterns become meaningful at exactly the number of groups that's needed" {
+  expect tally_of(ramp(0), 3).missing() == :too_early(152)
+  expect tally_of(ramp(153), 3).missing() == :too_early(1)
+  expect tally_of(ramp(154), 3).missing() == :meaningful(Pattern.all(3)[1..])
+  expect tally_of(ramp(154), 3).missing(one_in: 1_000_000) == :too_early(163)
+}
+
+test "longer groups need more readings" {
+  needed = [2, 3, 4, 5, 6, 7].map(length => tally_of(ramp(0), length).groups_needed())
+  expect needed == [28, 152, 941, 7_140, 60_480, 568_008]
+}
+
+test "a short series can show that nothing is missing" {
+  expect tally_of([1, 2, 1], 2).missing() == :all_seen
+}
+
+test "ties aren't evidence" {
+  expect tally_of(List.filled(1000, 5), 3).missing() == :too_early(152)
+}
+
+test "readings that gaps keep out of every group aren't evidence" {
+  readings = List.filled_by(3000, i => if i % 3 == 0 { 0.0 / 0.0 } else { F64(i) })
+  expect tally_of(readings, 3).missing() == :too_early(152)
+}
+
+test "the logistic map never falls twice in a row" {
+  var summary = Summary<F64>.new(3, [1, 5]), x = 0.4
+  for _ in 0..1000 {
+    summary.push(x)
+    x = 4.0 * x * (1.0 - x)
+  }
+
+  expect summary.tallies[0].missing() is :meaningful(patterns) and "{patterns}" == "[210]"
+  expect summary.tallies[1].missing() == :all_seen
+}
+
+test "the number of groups that's needed meets the risk" (length: ShortLength, one_in: Odds) {
+  patterns = F64(Pattern.all(length).size)
+  separate_groups = F64(tally_of(ramp(0), length).groups_needed(one_in)) / F64(length)
+  expect F64(length) * patterns * (1.0 - 1.0 / patterns).pow(separate_groups) <= 1.0 / F64(one_in)
+}
+
+test "noise, with few ties or many, raises a false alarm at most once in 100 times" {
+  length = each(2, 3, 4)
+  levels = each(5, 1_000_000)
+  var rng = random.new(1), false_alarms = 0
+  for _ in 0..200 {
+    var summary = Summary<Int>.new(length, [1])
+    while summary.tallies[0].missing() is :too_early(_) { summary.push(rng.below(levels)) }
+    if summary.tallies[0].missing() is :meaningful(_) { false_alarms += 1 }
+  }
+
+  expect false_alarms <= 2
+}
