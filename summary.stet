@@ -75,17 +75,17 @@ pub fn Summary.extend(edit self, values: [T]) {
 pub fn Summary.join(edit self, later: Summary<T>) fails Mismatch {
   if not @counts_same_groups(later) { fail Mismatch {} }
 
-  seam = @tail + later.head
+  cut = @tail.size
+  @tail.extend(later.head)
   for at, edit tally in @tallies {
     tally.add(later.tallies[at])
-    tally.record_across(seam, @tail.size)
+    tally.record_across(@tail, cut)
   }
 
   if @gaps == 0 { @head.extend(later.head.first_items(@reach - @head.size)) }
 
-  // A chunk that's too short to fill the tail leaves some earlier readings within reach.
-  is_short = later.gaps == 0 and later.readings < @reach
-  @tail = if is_short { seam } else { later.tail }
+  // If the later chunk is no more than its head, the tail already ends with all of it.
+  if later.gaps > 0 or later.readings > later.head.size { @tail = later.tail }
   forget_old(edit @tail, @reach)
   @readings += later.readings
   @gaps += later.gaps
