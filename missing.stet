@@ -17,6 +17,20 @@ pub type Missing =
 // independently from one distribution, the risk of `meaningful` is at most one in `one_in`, however
 // often this tally is asked as it grows.
 pub fn Tally.missing(self, one_in: Odds = 100) -> Missing {
+  // Nothing is called meaningful until noise would be expected to show each pattern five times.
+  claim if result is :meaningful(_) { @untied_groups() >= 5 * pattern_count(@length) }
+
+  claim (result is :all_seen) == every count in @untied { count > 0 }
+  claim if result is :too_early(more) {
+    more > 0 and @untied_groups() + more == @groups_needed(one_in)
+  }
+
+  claim if result is :meaningful(patterns) {
+    @untied_groups() >= @groups_needed(one_in) and every pattern: Pattern {
+      patterns.has(pattern) == (pattern.length == @length and @untied[pattern.index] == 0)
+    }
+  }
+
   unseen = Pattern.all(@length).filter(pattern => @count(pattern) == 0)
   if unseen.is_empty() { return :all_seen }
 

@@ -1,5 +1,7 @@
 // The order of a small group of readings, such as low, high, middle.
 
+import ./definition { any_equal, is_below, is_equal, lehmer_code, unbroken }
+
 // The number of readings in a group. A tally has two counters for each of the length! patterns,
 // which take 58 MB at a length of 10 and would take 639 MB at 11.
 pub type Length = Int where 2 <= it <= 10
@@ -74,11 +76,20 @@ pub fn is_unordered<T: Ordered>(value: T) -> Bool { value != value }
 // reading that says how many later ones are below it.
 pub fn pattern_index<T: Ordered>(window: [T], length: Length, spacing: Spacing) -> Int {
   require (length - 1) * spacing < window.size
+  claim result == lehmer_code(unbroken(window), length, spacing, length)
 
   var index = 0
   for i in 0..length {
+    invariant index == lehmer_code(unbroken(window), length, spacing, i)
+
     var below = 0
-    for j in i + 1..length { below += Int(window[j * spacing] < window[i * spacing]) }
+    for j in i + 1..length {
+      invariant below
+        == range_list(i + 1, j).count(k => is_below(unbroken(window), k * spacing, i * spacing))
+
+      below += Int(window[j * spacing] < window[i * spacing])
+    }
+
     index = index * (length - i) + below
   }
 
@@ -88,6 +99,7 @@ pub fn pattern_index<T: Ordered>(window: [T], length: Length, spacing: Spacing) 
 // Says whether the group that starts a window has two equal readings.
 pub fn has_tie<T: Ordered>(window: [T], length: Length, spacing: Spacing) -> Bool {
   require (length - 1) * spacing < window.size
+  claim result == any_equal(unbroken(window), length, spacing)
 
   for i in 0..length {
     for j in i + 1..length {

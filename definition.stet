@@ -1,0 +1,72 @@
+// What the counts mean, for claims to refer to. A series is a list in which none stands for a gap.
+
+import ./pattern { Length, Spacing }
+
+// All that a tally records of a group.
+pub data Shape { index: Int, has_tie: Bool }
+
+// The number of groups in a series that have a shape.
+pub spec fn occurrences<T: Ordered + Exact>(
+  series: [T?],
+  length: Length,
+  spacing: Spacing,
+  shape: Shape,
+) -> Int {
+  claim 0 <= result <= max(series.size - (length - 1) * spacing, 0)
+
+  if series.size == 0 { return 0 }
+  occurrences(series[..series.size - 1], length, spacing, shape)
+    + Int(ends_with_shape(series, length, spacing, shape))
+}
+
+// Whether a series ends with a group that has a shape, and has no gap anywhere along it.
+pub spec fn ends_with_shape<T: Ordered + Exact>(
+  series: [T?],
+  length: Length,
+  spacing: Spacing,
+  shape: Shape,
+) -> Bool {
+  start = series.size - 1 - (length - 1) * spacing
+  start >= 0
+    and (every at in start..series.size { series[at] is not none })
+    and shape.index == lehmer_code(series[start..], length, spacing, length)
+    and shape.has_tie == any_equal(series[start..], length, spacing)
+}
+
+// The value of the first `digits` digits of the Lehmer code of the group that starts a window.
+pub spec fn lehmer_code<T: Ordered + Exact>(
+  window: [T?],
+  length: Int,
+  spacing: Int,
+  digits: Int,
+) -> Int {
+  if digits <= 0 { return 0 }
+  i = digits - 1
+  lehmer_code(window, length, spacing, i) * (length - i)
+    + range_list(i + 1, length).count(j => is_below(window, j * spacing, i * spacing))
+}
+
+pub spec fn any_equal<T: Ordered + Exact>(window: [T?], length: Int, spacing: Int) -> Bool {
+  any i in 0..length {
+    any j in i + 1..length { is_equal(window, j * spacing, i * spacing) }
+  }
+}
+
+pub spec fn is_below<T: Ordered + Exact>(series: [T?], i: Int, j: Int) -> Bool {
+  0 <= i < series.size
+    and 0 <= j < series.size
+    and series[i] is some(a)
+    and series[j] is some(b)
+    and a < b
+}
+
+pub spec fn is_equal<T: Ordered + Exact>(series: [T?], i: Int, j: Int) -> Bool {
+  0 <= i < series.size
+    and 0 <= j < series.size
+    and series[i] is some(a)
+    and series[j] is some(b)
+    and a == b
+}
+
+// A run of readings, as a series with no gaps.
+pub spec fn unbroken<T: Exact>(run: [T]) -> [T?] { run.map(value => some(value)) }
