@@ -1,5 +1,7 @@
 // What the counts mean, for claims to refer to. A series is a list in which none stands for a gap.
 
+part proofs/definition
+
 import ./pattern { Length, Spacing }
 
 // All that a tally records of a group.
@@ -70,3 +72,18 @@ pub spec fn is_equal<T: Ordered + Exact>(series: [T?], i: Int, j: Int) -> Bool {
 
 // A run of readings, as a series with no gaps.
 pub spec fn unbroken<T: Exact>(run: [T]) -> [T?] { run.map(value => some(value)) }
+
+// The number of groups in a run that have a shape, and have readings on both sides of a cut.
+pub spec fn occurrences_across<T: Ordered + Exact>(
+  run: [T],
+  cut: Int,
+  length: Length,
+  spacing: Spacing,
+  shape: Shape,
+) -> Int {
+  require 0 <= cut <= run.size
+
+  occurrences(unbroken(run), length, spacing, shape)
+    - occurrences(unbroken(run[..cut]), length, spacing, shape)
+    - occurrences(unbroken(run[cut..]), length, spacing, shape)
+}

@@ -2,6 +2,9 @@
 
 part measures, missing
 
+import ./definition {
+  Shape, occurrences, occurrences_across, occurrences_cut, occurrences_step, unbroken,
+}
 import ./pattern { Length, Pattern, Spacing, has_tie, pattern_count, pattern_index }
 
 // What to make of a group in which two readings are equal. `earlier_is_lower` is the rule of Bandt
@@ -20,6 +23,9 @@ pub type Tally {
 Tally is Equal
 
 internal fn Tally.new(length: Length, spacing: Spacing) -> Tally {
+  claim result.length == length and result.spacing == spacing
+  claim every shape: Shape { result.recorded(shape) == 0 }
+
   zeros = List.filled(pattern_count(length), Size(0))
   Tally { length, spacing, untied: zeros, tied: zeros }
 }
@@ -30,6 +36,11 @@ pub fn Tally.span(self) -> Int { (@length - 1) * @spacing }
 // Counts the group that reaches from a window's first reading to its last.
 internal fn Tally.record<T: Ordered>(edit self, window: [T]) {
   require window.size == @span() + 1
+  claim @length == old @length and @spacing == old @spacing
+  claim every shape: Shape {
+    @recorded(shape)
+      == (old self).recorded(shape) + occurrences(unbroken(window), @length, @spacing, shape)
+  }
 
   index = pattern_index(window, @length, @spacing)
   if has_tie(window, @length, @spacing) { @tied[index] += 1 } else { @untied[index] += 1 }
@@ -37,14 +48,41 @@ internal fn Tally.record<T: Ordered>(edit self, window: [T]) {
 
 // Counts the groups of a run of readings that start before `cut` and end at it or after it.
 internal fn Tally.record_across<T: Ordered>(edit self, run: [T], cut: Size) {
+  require cut <= run.size
+  claim @length == old @length and @spacing == old @spacing
+  claim every shape: Shape {
+    @recorded(shape)
+      == (old self).recorded(shape) + occurrences_across(run, cut, @length, @spacing, shape)
+  } by {
+    occurrences_cut(run, cut, @length, @spacing, shape)
+  }
+
   span = @span()
   for start in max(cut - span, 0)..min(cut, run.size - span) {
+    invariant @length == old @length and @spacing == old @spacing
+    invariant every shape: Shape {
+      @recorded(shape) - (old self).recorded(shape)
+        == occurrences(unbroken(run[..min(start + span, run.size)]), @length, @spacing, shape)
+          - occurrences(unbroken(run[..cut]), @length, @spacing, shape)
+    }
+
     @record(run[start..start + span + 1])
+    prove every shape: Shape {
+      occurrences(unbroken(run[..start + span + 1]), @length, @spacing, shape)
+        == occurrences(unbroken(run[..start + span]), @length, @spacing, shape)
+          + occurrences(unbroken(run[start..start + span + 1]), @length, @spacing, shape)
+    } by {
+      occurrences_step(run, start, @length, @spacing, shape)
+    }
   }
 }
 
 internal fn Tally.add(edit self, other: Tally) {
   require other.length == @length
+  claim @length == old @length and @spacing == old @spacing
+  claim every shape: Shape {
+    @recorded(shape) == (old self).recorded(shape) + other.recorded(shape)
+  }
 
   for index in 0..@untied.size {
     @untied[index] += other.untied[index]
@@ -55,6 +93,13 @@ internal fn Tally.add(edit self, other: Tally) {
 // Returns the number of groups that had a pattern, which has to be of this tally's length.
 pub fn Tally.count(self, pattern: Pattern, ties: Ties = :left_out) -> Int {
   require pattern.length == @length
+  claim result
+    == @recorded(Shape { index: pattern.index, has_tie: false })
+      + if ties is :earlier_is_lower {
+        @recorded(Shape { index: pattern.index, has_tie: true })
+      } else {
+        0
+      }
 
   match ties {
     :left_out => @untied[pattern.index]
@@ -77,3 +122,8 @@ pub fn Tally.untied_groups(self) -> Int { @untied.sum() }
 
 // The number of groups in which two readings are equal.
 pub fn Tally.tied_groups(self) -> Int { @tied.sum() }
+
+// The number of groups that have been counted under a shape.
+internal spec fn Tally.recorded(self, shape: Shape) -> Int {
+  if shape.has_tie { @tied.get(shape.index) else 0 } else { @untied.get(shape.index) else 0 }
+}
