@@ -87,3 +87,23 @@ pub spec fn occurrences_across<T: Ordered + Exact>(
     - occurrences(unbroken(run[..cut]), length, spacing, shape)
     - occurrences(unbroken(run[cut..]), length, spacing, shape)
 }
+
+// What a value adds to a series. A NaN is a gap.
+pub spec fn as_reading<T: Ordered + Exact>(value: T) -> T? {
+  if value == value { some(value) } else { none }
+}
+
+// Whether a series starts with `head`, which goes on for `reach` readings, to a gap or to the end.
+pub spec fn is_head<T: Exact>(head: [T], series: [T?], reach: Int) -> Bool {
+  head.size <= series.size
+    and identical(series[..head.size], unbroken(head))
+    and (head.size >= reach or head.size == series.size or series[head.size] is none)
+}
+
+// Whether a series ends with `tail`, which goes back `reach` readings, to a gap or to the start.
+pub spec fn is_tail<T: Exact>(tail: [T], series: [T?], reach: Int) -> Bool {
+  start = series.size - tail.size
+  start >= 0
+    and identical(series[start..], unbroken(tail))
+    and (tail.size >= reach or start == 0 or series[start - 1] is none)
+}

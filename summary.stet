@@ -1,5 +1,8 @@
 // Counts the patterns in a series of readings, at several spacings at once.
 
+import ./definition {
+  Shape, as_reading, is_head, is_tail, occurrences, occurrences_join, occurrences_push,
+}
 import ./pattern { Length, Spacing, is_unordered }
 import ./tally { Tally }
 
@@ -18,7 +21,16 @@ pub type Summary<T: Ordered + Copy + Owned> {
   head: List<T>,
   // The latest readings since the last gap, which groups that are still to come may need.
   tail: List<T>,
+  // All the readings and gaps so far, which only claims can see.
+  pub readonly series: ProofOnly<List<T?>>,
 }
+  // However a summary was put together, its counts are those of its whole series.
+  claim every tally in @tallies { tally.is_tally_of(@series) }
+  claim @gaps == @series.count(reading => reading is none) and @readings + @gaps == @series.size
+  claim every tally in @tallies { tally.span() <= @reach }
+  claim @reach == 0 or any tally in @tallies { tally.span() == @reach }
+  claim @head.size <= @reach and is_head(@head, @series, @reach)
+  claim @tail.size <= 2 * @reach and is_tail(@tail, @series, @reach)
 
 // The failure of a join whose summaries don't count the same groups.
 pub data Mismatch {}
@@ -32,6 +44,9 @@ pub Mismatch is Shown {
 // Summarizes a series in groups of `length` readings. At a spacing of 1 a group's readings are
 // neighbors, at 2 they're every other one, and so on.
 pub fn Summary.of(values: [T], length: Length, spacings: [Spacing]) -> Summary<T> {
+  claim identical(result.series, values.map(value => as_reading(value)))
+  claim result.layout() == spacings.map(spacing => (length, spacing))
+
   var summary = Summary<T>.new(length, spacings)
   summary.extend(values)
   summary
@@ -39,21 +54,36 @@ pub fn Summary.of(values: [T], length: Length, spacings: [Spacing]) -> Summary<T
 
 // Returns a summary that has no readings yet.
 pub fn Summary.new(length: Length, spacings: [Spacing]) -> Summary<T> {
+  claim result.series.size == 0
+  claim result.layout() == spacings.map(spacing => (length, spacing))
+
   tallies = spacings.map(spacing => Tally.new(length, spacing))
   reach = tallies.map(tally => tally.span()).max() else 0
-  Summary { tallies, readings: 0, gaps: 0, reach, head: [], tail: [] }
+  Summary { tallies, readings: 0, gaps: 0, reach, head: [], tail: [], series: proof_only([]) }
 }
 
 // Adds the next reading. A NaN has no rank, so it's taken as a gap.
 pub fn Summary.push(edit self, take value: T) {
+  claim identical(@series, old @series + [as_reading(old value)])
+  claim @layout() == (old self).layout()
+
   if is_unordered(value) { return @push_gap() }
 
+  @series = proof_only(@series + [some(value)])
   @readings += 1
   if @gaps == 0 and @head.size < @reach { @head.push(value) }
   @tail.push(value)
-  for edit tally in @tallies {
+  prove is_tail(@tail, @series, @reach + 1)
+  for at, edit tally in @tallies {
+    invariant is_updated_up_to(at, @tallies, old @tallies, @series)
+
     start = @tail.size - 1 - tally.span()
     if start >= 0 { tally.record(@tail[start..]) }
+    prove every shape: Shape {
+      tally.recorded(shape) == occurrences(@series, tally.length, tally.spacing, shape)
+    } by {
+      occurrences_push(old @series, old value, @tail, tally.length, tally.spacing, shape)
+    }
   }
 
   forget_old(edit @tail, @reach)
@@ -61,25 +91,63 @@ pub fn Summary.push(edit self, take value: T) {
 
 // Marks a place where readings are missing. No group has readings from both sides of it.
 pub fn Summary.push_gap(edit self) {
+  claim identical(@series, old @series + [none])
+  claim @layout() == (old self).layout()
+
+  @series = proof_only(@series + [none])
+  prove identical(@series[..@series.size - 1], old @series)
   @gaps += 1
   @tail.clear()
 }
 
 // Adds the next readings, from the earliest to the latest.
 pub fn Summary.extend(edit self, values: [T]) {
-  for value in values { @push(value) }
+  claim identical(@series, old @series + values.map(value => as_reading(value)))
+  claim @layout() == (old self).layout()
+
+  for at, value in values {
+    invariant identical(@series, old @series + values[..at].map(each => as_reading(each)))
+    invariant @layout() == (old self).layout()
+
+    @push(value)
+  }
 }
 
 // Adds the summary of the chunk that comes straight after this one, as if its readings had been
 // pushed here. If readings are missing between the two, call `push_gap` first.
 pub fn Summary.join(edit self, later: Summary<T>) fails Mismatch {
+  claim fails == ((old self).layout() != later.layout())
+  claim if succeeds {
+    identical(@series, old @series + later.series)
+  } else {
+    identical(self, old self)
+  }
+
+  claim @layout() == (old self).layout()
+
   if not @counts_same_groups(later) { fail Mismatch {} }
 
+  @series = proof_only(@series + later.series)
   cut = @tail.size
   @tail.extend(later.head)
   for at, edit tally in @tallies {
+    invariant is_updated_up_to(at, @tallies, old @tallies, @series)
+
     tally.add(later.tallies[at])
     tally.record_across(@tail, cut)
+    prove every shape: Shape {
+      tally.recorded(shape) == occurrences(@series, tally.length, tally.spacing, shape)
+    } by {
+      occurrences_join(
+        old @series,
+        old @tail,
+        later.head,
+        later.series,
+        tally.length,
+        tally.spacing,
+        shape,
+      )
+    }
   }
 
   if @gaps == 0 { @head.extend(later.head.first_items(@reach - @head.size)) }
@@ -92,6 +160,9 @@ pub fn Summary.join(edit self, later: Summary<T>) fails Mismatch {
 }
 
 fn Summary.counts_same_groups(self, other: Summary<T>) -> Bool {
+  claim result == (@layout() == other.layout())
+  claim if result { @reach == other.reach }
+
   @tallies.size == other.tallies.size and every at, tally in @tallies {
     tally.length == other.tallies[at].length and tally.spacing == other.tallies[at].spacing
   }
@@ -106,4 +177,23 @@ pub fn Summary.at_spacing(self, spacing: Int) -> read Tally? {
 // the cost of a reading the same however wide the spacing is.
 fn forget_old<T>(edit tail: List<T>, reach: Size) {
   if tail.size > 2 * reach { tail.remove_range(0, tail.size - reach) }
+}
+
+// The length and spacing of each tally.
+pub spec fn Summary.layout(self) -> [(Length, Spacing)] {
+  @tallies.map(tally => (tally.length, tally.spacing))
+}
+
+// Whether the first `done` tallies have caught up with a series, and the rest are as they were.
+spec fn is_updated_up_to<T: Ordered + Exact>(
+  done: Int,
+  tallies: [Tally],
+  before: [Tally],
+  series: [T?],
+) -> Bool {
+  tallies.size == before.size and every at, tally in tallies {
+    tally.length == before[at].length
+      and tally.spacing == before[at].spacing
+      and if at < done { tally.is_tally_of(series) } else { tally == before[at] }
+  }
 }

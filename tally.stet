@@ -127,3 +127,10 @@ pub fn Tally.tied_groups(self) -> Int { @tied.sum() }
 internal spec fn Tally.recorded(self, shape: Shape) -> Int {
   if shape.has_tie { @tied.get(shape.index) else 0 } else { @untied.get(shape.index) else 0 }
 }
+
+// Whether every group of a series has been counted once, under its own shape, and nothing else has.
+pub spec fn Tally.is_tally_of<T: Ordered + Exact>(self, series: [T?]) -> Bool {
+  every shape: Shape {
+    @recorded(shape) == occurrences(series, @length, @spacing, shape)
+  }
+}

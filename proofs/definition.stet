@@ -90,3 +90,57 @@ pub proof fn occurrences_cut<T: Ordered + Exact>(
   prove identical(before + middle, unbroken(run[..end]))
   prove identical(middle + after, unbroken(run[cut..]))
 }
+
+// The groups that a join adds are all within the tail of one series and the head of the next.
+pub proof fn occurrences_join<T: Ordered + Exact>(
+  earlier: [T?],
+  tail: [T],
+  head: [T],
+  later: [T?],
+  length: Length,
+  spacing: Spacing,
+  shape: Shape,
+) {
+  require is_tail(tail, earlier, (length - 1) * spacing),
+    is_head(head, later, (length - 1) * spacing)
+  claim occurrences(earlier + later, length, spacing, shape)
+    == occurrences(earlier, length, spacing, shape)
+      + occurrences(later, length, spacing, shape)
+      + occurrences_across(tail + head, tail.size, length, spacing, shape)
+
+  before = earlier[..earlier.size - tail.size]
+  after = later[head.size..]
+  occurrences_overlap(before, unbroken(tail), later, length, spacing, shape)
+  occurrences_overlap(unbroken(tail), unbroken(head), after, length, spacing, shape)
+  prove identical(before + unbroken(tail), earlier)
+  prove identical(unbroken(head) + after, later)
+  prove identical(unbroken(tail) + unbroken(head) + after, unbroken(tail) + later)
+  prove identical(unbroken(tail) + unbroken(head), unbroken(tail + head))
+  prove identical((tail + head)[..tail.size], tail) and identical((tail + head)[tail.size..], head)
+}
+
+// The group that a new reading completes, if there is one, is within the tail.
+pub proof fn occurrences_push<T: Ordered + Exact>(
+  series: [T?],
+  value: T,
+  tail: [T],
+  length: Length,
+  spacing: Spacing,
+  shape: Shape,
+) {
+  spec start = tail.size - 1 - (length - 1) * spacing
+
+  require is_tail(tail, series + [some(value)], (length - 1) * spacing + 1)
+
+  claim occurrences(series + [some(value)], length, spacing, shape)
+    == occurrences(series, length, spacing, shape)
+      + if start >= 0 { occurrences(unbroken(tail[start..]), length, spacing, shape) } else { 0 }
+
+  longer = series + [some(value)]
+  prove identical(longer[..series.size], series)
+  if start >= 0 {
+    prove identical(longer[series.size - (length - 1) * spacing..], unbroken(tail[start..]))
+    prove ends_with_shape(longer, length, spacing, shape)
+      == ends_with_shape(unbroken(tail[start..]), length, spacing, shape)
+  }
+}
