@@ -107,3 +107,14 @@ pub spec fn is_tail<T: Exact>(tail: [T], series: [T?], reach: Int) -> Bool {
     and identical(series[start..], unbroken(tail))
     and (tail.size >= reach or start == 0 or series[start - 1] is none)
 }
+
+// Whether two series have gaps in the same places, and agree on every comparison of two readings.
+pub spec fn are_ordered_alike<T: Ordered + Exact, U: Ordered + Exact>(a: [T?], b: [U?]) -> Bool {
+  a.size == b.size
+    and (every i in 0..a.size { (a[i] is none) == (b[i] is none) })
+    and every i in 0..a.size {
+      every j in 0..a.size {
+        is_below(a, i, j) == is_below(b, i, j) and is_equal(a, i, j) == is_equal(b, i, j)
+      }
+    }
+}

@@ -22,15 +22,16 @@ pub type Summary<T: Ordered + Copy + Owned> {
   // The latest readings since the last gap, which groups that are still to come may need.
   tail: List<T>,
   // All the readings and gaps so far, which only claims can see.
-  pub readonly series: ProofOnly<List<T?>>,
+  pub readonly series: ProofOnly<Series<T>>,
 }
   // However a summary was put together, its counts are those of its whole series.
-  claim every tally in @tallies { tally.is_tally_of(@series) }
-  claim @gaps == @series.count(reading => reading is none) and @readings + @gaps == @series.size
+  claim every tally in @tallies { tally.is_tally_of(@series.items) }
+  claim @gaps == @series.items.count(reading => reading is none)
+    and @readings + @gaps == @series.items.size
   claim every tally in @tallies { tally.span() <= @reach }
   claim @reach == 0 or any tally in @tallies { tally.span() == @reach }
-  claim @head.size <= @reach and is_head(@head, @series, @reach)
-  claim @tail.size <= 2 * @reach and is_tail(@tail, @series, @reach)
+  claim @head.size <= @reach and is_head(@head, @series.items, @reach)
+  claim @tail.size <= 2 * @reach and is_tail(@tail, @series.items, @reach)
 
 // The failure of a join whose summaries don't count the same groups.
 pub data Mismatch {}
@@ -44,7 +45,7 @@ pub Mismatch is Shown {
 // Summarizes a series in groups of `length` readings. At a spacing of 1 a group's readings are
 // neighbors, at 2 they're every other one, and so on.
 pub fn Summary.of(values: [T], length: Length, spacings: [Spacing]) -> Summary<T> {
-  claim identical(result.series, values.map(value => as_reading(value)))
+  claim identical(result.series.items, values.map(value => as_reading(value)))
   claim result.layout() == spacings.map(spacing => (length, spacing))
 
   var summary = Summary<T>.new(length, spacings)
@@ -54,35 +55,43 @@ pub fn Summary.of(values: [T], length: Length, spacings: [Spacing]) -> Summary<T
 
 // Returns a summary that has no readings yet.
 pub fn Summary.new(length: Length, spacings: [Spacing]) -> Summary<T> {
-  claim result.series.size == 0
+  claim result.series.items.size == 0
   claim result.layout() == spacings.map(spacing => (length, spacing))
 
   tallies = spacings.map(spacing => Tally.new(length, spacing))
   reach = tallies.map(tally => tally.span()).max() else 0
-  Summary { tallies, readings: 0, gaps: 0, reach, head: [], tail: [], series: proof_only([]) }
+  Summary {
+    tallies,
+    readings: 0,
+    gaps: 0,
+    reach,
+    head: [],
+    tail: [],
+    series: proof_only(Series<T> { items: [] }),
+  }
 }
 
 // Adds the next reading. A NaN has no rank, so it's taken as a gap.
 pub fn Summary.push(edit self, take value: T) {
-  claim identical(@series, old @series + [as_reading(old value)])
+  claim identical(@series.items, old @series.items + [as_reading(old value)])
   claim @layout() == (old self).layout()
 
   if is_unordered(value) { return @push_gap() }
 
-  @series = proof_only(@series + [some(value)])
+  @series = proof_only(Series<T> { items: @series.items + [some(value)] })
   @readings += 1
   if @gaps == 0 and @head.size < @reach { @head.push(value) }
   @tail.push(value)
-  prove is_tail(@tail, @series, @reach + 1)
+  prove is_tail(@tail, @series.items, @reach + 1)
   for at, edit tally in @tallies {
-    invariant is_updated_up_to(at, @tallies, old @tallies, @series)
+    invariant is_updated_up_to(at, @tallies, old @tallies, @series.items)
 
     start = @tail.size - 1 - tally.span()
     if start >= 0 { tally.record(@tail[start..]) }
     prove every shape: Shape {
-      tally.recorded(shape) == occurrences(@series, tally.length, tally.spacing, shape)
+      tally.recorded(shape) == occurrences(@series.items, tally.length, tally.spacing, shape)
     } by {
-      occurrences_push(old @series, old value, @tail, tally.length, tally.spacing, shape)
+      occurrences_push(old @series.items, old value, @tail, tally.length, tally.spacing, shape)
     }
   }
 
@@ -91,22 +100,25 @@ pub fn Summary.push(edit self, take value: T) {
 
 // Marks a place where readings are missing. No group has readings from both sides of it.
 pub fn Summary.push_gap(edit self) {
-  claim identical(@series, old @series + [none])
+  claim identical(@series.items, old @series.items + [none])
   claim @layout() == (old self).layout()
 
-  @series = proof_only(@series + [none])
-  prove identical(@series[..@series.size - 1], old @series)
+  @series = proof_only(Series<T> { items: @series.items + [none] })
+  prove identical(@series.items[..@series.items.size - 1], old @series.items)
   @gaps += 1
   @tail.clear()
 }
 
 // Adds the next readings, from the earliest to the latest.
 pub fn Summary.extend(edit self, values: [T]) {
-  claim identical(@series, old @series + values.map(value => as_reading(value)))
+  claim identical(@series.items, old @series.items + values.map(value => as_reading(value)))
   claim @layout() == (old self).layout()
 
   for at, value in values {
-    invariant identical(@series, old @series + values[..at].map(each => as_reading(each)))
+    invariant identical(
+      @series.items,
+      old @series.items + values[..at].map(each => as_reading(each)),
+    )
     invariant @layout() == (old self).layout()
 
     @push(value)
@@ -118,7 +130,7 @@ pub fn Summary.extend(edit self, values: [T]) {
 pub fn Summary.join(edit self, later: Summary<T>) fails Mismatch {
   claim fails == ((old self).layout() != later.layout())
   claim if succeeds {
-    identical(@series, old @series + later.series)
+    identical(@series.items, old @series.items + later.series.items)
   } else {
     identical(self, old self)
   }
@@ -127,22 +139,22 @@ pub fn Summary.join(edit self, later: Summary<T>) fails Mismatch {
 
   if not @counts_same_groups(later) { fail Mismatch {} }
 
-  @series = proof_only(@series + later.series)
+  @series = proof_only(Series<T> { items: @series.items + later.series.items })
   cut = @tail.size
   @tail.extend(later.head)
   for at, edit tally in @tallies {
-    invariant is_updated_up_to(at, @tallies, old @tallies, @series)
+    invariant is_updated_up_to(at, @tallies, old @tallies, @series.items)
 
     tally.add(later.tallies[at])
     tally.record_across(@tail, cut)
     prove every shape: Shape {
-      tally.recorded(shape) == occurrences(@series, tally.length, tally.spacing, shape)
+      tally.recorded(shape) == occurrences(@series.items, tally.length, tally.spacing, shape)
     } by {
       occurrences_join(
-        old @series,
+        old @series.items,
         old @tail,
         later.head,
-        later.series,
+        later.series.items,
         tally.length,
         tally.spacing,
         shape,
@@ -178,6 +190,9 @@ pub fn Summary.at_spacing(self, spacing: Int) -> read Tally? {
 fn forget_old<T>(edit tail: List<T>, reach: Size) {
   if tail.size > 2 * reach { tail.remove_range(0, tail.size - reach) }
 }
+
+// Readings in the order that they came, with none for each gap.
+pub spec data Series<T: Exact> { items: List<T?> }
 
 // The length and spacing of each tally.
 pub spec fn Summary.layout(self) -> [(Length, Spacing)] {

@@ -16,3 +16,6 @@ pub type Spacing = pattern.Spacing
 pub type Mismatch = summary.Mismatch
 pub type Missing = tally.Missing
 pub type Odds = tally.Odds
+
+// This is only for claims.
+pub type Series<T> = summary.Series<T>

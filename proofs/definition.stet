@@ -1,4 +1,4 @@
-// Lemmas about how occurrences add up when series are put end to end.
+// Lemmas about what happens to occurrences when series are cut, joined or transformed.
 
 part of definition
 
@@ -143,4 +143,64 @@ pub proof fn occurrences_push<T: Ordered + Exact>(
     prove ends_with_shape(longer, length, spacing, shape)
       == ends_with_shape(unbroken(tail[start..]), length, spacing, shape)
   }
+}
+
+pub proof fn occurrences_gap<T: Ordered + Exact>(
+  earlier: [T?],
+  later: [T?],
+  length: Length,
+  spacing: Spacing,
+  shape: Shape,
+) {
+  claim occurrences(earlier + [none] + later, length, spacing, shape)
+    == occurrences(earlier, length, spacing, shape) + occurrences(later, length, spacing, shape)
+
+  closed = earlier + [none]
+  occurrences_overlap(closed, [], later, length, spacing, shape)
+  prove identical(closed[..earlier.size], earlier)
+}
+
+pub proof fn occurrences_alike<T: Ordered + Exact, U: Ordered + Exact>(
+  a: [T?],
+  b: [U?],
+  length: Length,
+  spacing: Spacing,
+  shape: Shape,
+) {
+  require are_ordered_alike(a, b)
+  decreases a.size
+  claim occurrences(a, length, spacing, shape) == occurrences(b, length, spacing, shape)
+
+  start = a.size - 1 - (length - 1) * spacing
+  if start >= 0 {
+    slices_alike(a, b, 0, a.size - 1)
+    occurrences_alike(a[..a.size - 1], b[..a.size - 1], length, spacing, shape)
+    slices_alike(a, b, start, a.size)
+    lehmer_codes_alike(a[start..], b[start..], length, spacing, length)
+    prove any_equal(a[start..], length, spacing) == any_equal(b[start..], length, spacing)
+    prove ends_with_shape(a, length, spacing, shape) == ends_with_shape(b, length, spacing, shape)
+  }
+}
+
+proof fn slices_alike<T: Ordered + Exact, U: Ordered + Exact>(
+  a: [T?],
+  b: [U?],
+  start: Int,
+  end: Int,
+) {
+  require are_ordered_alike(a, b), 0 <= start <= end <= a.size
+  claim are_ordered_alike(a[start..end], b[start..end])
+}
+
+proof fn lehmer_codes_alike<T: Ordered + Exact, U: Ordered + Exact>(
+  a: [T?],
+  b: [U?],
+  length: Int,
+  spacing: Int,
+  digits: Int,
+) {
+  require are_ordered_alike(a, b)
+  claim lehmer_code(a, length, spacing, digits) == lehmer_code(b, length, spacing, digits)
+
+  if digits > 0 { lehmer_codes_alike(a, b, length, spacing, digits - 1) }
 }

@@ -1,0 +1,117 @@
+// Laws that compare several summaries. Each makes the real calls, and returns whether the law held.
+// This file is only here for its proofs, and the package's users can't import it.
+
+import ./definition {
+  Shape, are_ordered_alike, as_reading, occurrences, occurrences_alike, occurrences_gap,
+}
+import ./pattern { Length, Pattern, Spacing }
+import ./summary { Summary }
+import ./tally { Tally, Ties }
+
+// Joined chunks give exactly the counts of one pass.
+fn joining_matches_one_pass<T: Ordered + Copy + Owned>(
+  chunks: [List<T>],
+  length: Length,
+  spacings: [Spacing],
+) -> ProofOnly<Bool> {
+  claim succeeds and result
+
+  var joined = Summary<T>.new(length, spacings), values = List<T>()
+  for chunk in chunks {
+    invariant identical(joined.series.items, values.map(value => as_reading(value)))
+    invariant joined.layout() == spacings.map(spacing => (length, spacing))
+
+    joined.join(Summary.of(chunk, length, spacings))
+    values.extend(chunk)
+  }
+
+  one_pass = Summary.of(values, length, spacings)
+  proof_only(have_same_counts(joined.tallies, one_pass.tallies))
+}
+
+// Any strictly increasing transformation leaves every count unchanged, even if it changes the type.
+fn only_order_matters<T: Ordered + Copy + Owned, U: Ordered + Copy + Owned>(
+  values: [T],
+  transformed: [U],
+  length: Length,
+  spacings: [Spacing],
+) -> ProofOnly<Bool> {
+  claim if keeps_order(values, transformed) { result }
+
+  ours = Summary.of(values, length, spacings)
+  theirs = Summary.of(transformed, length, spacings)
+  proof if keeps_order(values, transformed) {
+    prove are_ordered_alike(ours.series.items, theirs.series.items)
+    prove every spacing in spacings {
+      every shape: Shape {
+        occurrences(ours.series.items, length, spacing, shape)
+          == occurrences(theirs.series.items, length, spacing, shape)
+      }
+    } by {
+      occurrences_alike(ours.series.items, theirs.series.items, length, spacing, shape)
+    }
+  }
+
+  proof_only(have_same_counts(ours.tallies, theirs.tallies))
+}
+
+// No pattern spans a gap, so the counts are just those of its two sides.
+fn nothing_spans_a_gap<T: Ordered + Copy + Owned>(
+  earlier: Summary<T>,
+  later: Summary<T>,
+) -> ProofOnly<Bool> {
+  claim if earlier.layout() == later.layout() { succeeds and result }
+
+  var whole = copy earlier
+  whole.push_gap()
+  whole.join(later)
+  prove every tally in whole.tallies {
+    every shape: Shape {
+      tally.recorded(shape)
+        == occurrences(earlier.series.items, tally.length, tally.spacing, shape)
+          + occurrences(later.series.items, tally.length, tally.spacing, shape)
+    }
+  } by {
+    occurrences_gap(earlier.series.items, later.series.items, tally.length, tally.spacing, shape)
+  }
+
+  proof_only(
+    every at,
+    tally in whole.tallies {
+      every shape: Shape {
+        tally.recorded(shape)
+          == earlier.tallies[at].recorded(shape) + later.tallies[at].recorded(shape)
+      }
+    },
+  )
+}
+
+// A generic function is only proved for the types that it's called with.
+pub fn laws_for_common_types(ints: [Int], floats: [F64], texts: [Text]) {
+  laws_for(ints, floats)
+  laws_for(floats, texts)
+  laws_for(texts, ints)
+}
+
+fn laws_for<T: Ordered + Copy + Owned, U: Ordered + Copy + Owned>(values: [T], others: [U]) {
+  _ = joining_matches_one_pass([copy values], 3, [1])
+  _ = only_order_matters(values, values, 3, [1])
+  _ = only_order_matters(values, others, 3, [1])
+  summary = Summary.of(values, 3, [1])
+  _ = nothing_spans_a_gap(summary, summary)
+}
+
+spec fn have_same_counts(ours: [Tally], theirs: [Tally]) -> Bool {
+  ours.size == theirs.size and every at, tally in ours {
+    every shape: Shape { tally.recorded(shape) == theirs[at].recorded(shape) }
+  }
+}
+
+spec fn keeps_order<T: Ordered + Exact, U: Ordered + Exact>(values: [T], transformed: [U]) -> Bool {
+  values.size == transformed.size and every i in 0..values.size {
+    every j in 0..values.size {
+      (values[i] < values[j]) == (transformed[i] < transformed[j])
+        and (values[i] == values[j]) == (transformed[i] == transformed[j])
+    }
+  }
+}
