@@ -80,8 +80,6 @@ pub fn pattern_index<T: Ordered>(window: [T], length: Length, spacing: Spacing) 
 
   var index = 0
   for i in 0..length {
-    invariant index == lehmer_code(unbroken(window), length, spacing, i)
-
     var below = 0
     for j in i + 1..length {
       invariant below

@@ -104,7 +104,6 @@ pub fn Summary.push_gap(edit self) {
   claim @layout() == (old self).layout()
 
   @series = proof_only(Series<T> { items: @series.items + [none] })
-  prove identical(@series.items[..@series.items.size - 1], old @series.items)
   @gaps += 1
   @tail.clear()
 }
@@ -114,15 +113,7 @@ pub fn Summary.extend(edit self, values: [T]) {
   claim identical(@series.items, old @series.items + values.map(value => as_reading(value)))
   claim @layout() == (old self).layout()
 
-  for at, value in values {
-    invariant identical(
-      @series.items,
-      old @series.items + values[..at].map(each => as_reading(each)),
-    )
-    invariant @layout() == (old self).layout()
-
-    @push(value)
-  }
+  for value in values { @push(value) }
 }
 
 // Adds the summary of the chunk that comes straight after this one, as if its readings had been

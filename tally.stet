@@ -2,9 +2,7 @@
 
 part measures, missing
 
-import ./definition {
-  Shape, occurrences, occurrences_across, occurrences_cut, occurrences_step, unbroken,
-}
+import ./definition { Shape, occurrences, occurrences_across, occurrences_cut, unbroken }
 import ./pattern { Length, Pattern, Spacing, has_tie, pattern_count, pattern_index }
 
 // What to make of a group in which two readings are equal. `earlier_is_lower` is the rule of Bandt
@@ -59,7 +57,6 @@ internal fn Tally.record_across<T: Ordered>(edit self, run: [T], cut: Size) {
 
   span = @span()
   for start in max(cut - span, 0)..min(cut, run.size - span) {
-    invariant @length == old @length and @spacing == old @spacing
     invariant every shape: Shape {
       @recorded(shape) - (old self).recorded(shape)
         == occurrences(unbroken(run[..min(start + span, run.size)]), @length, @spacing, shape)
@@ -67,13 +64,6 @@ internal fn Tally.record_across<T: Ordered>(edit self, run: [T], cut: Size) {
     }
 
     @record(run[start..start + span + 1])
-    prove every shape: Shape {
-      occurrences(unbroken(run[..start + span + 1]), @length, @spacing, shape)
-        == occurrences(unbroken(run[..start + span]), @length, @spacing, shape)
-          + occurrences(unbroken(run[start..start + span + 1]), @length, @spacing, shape)
-    } by {
-      occurrences_step(run, start, @length, @spacing, shape)
-    }
   }
 }
 
