@@ -3,7 +3,7 @@
 ## Open questions about the spec
 - **What is the pattern of a group with two equal readings?** The spec doesn't say. Such groups are
   counted apart and left out of the measures, since the usual rule, that the earlier reading is the
-  lower, makes a flat signal look as if it rose. A caller can ask for that rule in counts and entropy.
+  lower, makes a flat signal look as if it rose. A caller can still ask for that rule.
 - **How many readings are "enough"?** We take it to mean that pure noise would be called meaningful
   at most once in 100 times, or at a rate that the caller chooses. The bound that's used allows for
   overlapping groups, ties and gaps, so it waits several times longer than clean data strictly needs.
@@ -17,3 +17,9 @@
 4. No pattern is made of readings from both sides of a gap.
 5. I'm not told that a missing pattern means something until I have enough readings to expect it.
 6. Equal readings never pass for a rise or a fall, unless I ask for that.
+
+## Other rules
+- Gaps in a row each add one to `gaps`, as do gaps at either end.
+- An infinity is an ordinary reading, and 0.0 ties with -0.0.
+- A tie is any two equal readings in a group, even if they aren't neighbors.
+- The list of spacings may be empty or have repeats. It gets one tally for each entry.

@@ -1,4 +1,100 @@
 # updown
 
-A Stet package that counts the rank patterns of a few consecutive readings, to measure irregularity
-and time asymmetry.
+A Stet package that counts the rank patterns of a few consecutive readings, such as low, high,
+middle. A signal can change character without changing its average or its size, and these counts
+show it. They give its permutation entropy, the patterns that never occur, and the differences
+between rising and falling. Readings are only compared, so they can be of any ordered type.
+
+Add it to a program with `stet add PATH_TO_THIS_FOLDER local/updown`.
+
+```stet
+import local/updown { Pattern, Summary }
+
+fn main() {
+  // Count groups of three readings: neighbors, and every other one.
+  var summary = Summary.of([4, 7, 9, 10], length: 3, spacings: [1, 2])
+
+  // The groups that cross into the next chunk are counted too.
+  summary.join(Summary.of([6, 11, 3], length: 3, spacings: [1, 2]))
+
+  // The sensor was off for a while, so no group reaches from 3 to 8.
+  summary.push_gap()
+  summary.push(8)
+
+  tally = summary.tallies[0]
+  peak = Pattern.like([5, 9, 1]) else panic("these values all differ")
+  Console.print("{peak} occurs {tally.count(peak)} times")  // 120 occurs 2 times
+  if tally.entropy() is some(entropy) { Console.print(entropy.to_fixed(2)) }  // 0.59
+
+  match tally.missing() {
+    :all_seen => Console.print("every pattern occurs")
+    :too_early(more) => Console.print("{more} more groups needed")  // 147 more groups needed
+    :meaningful(patterns) => Console.print("these never occur: {patterns}")
+  }
+}
+```
+
+[demo/main.stet](demo/main.stet) tells noise, chaos and a sawtooth apart, though all three have the
+same values.
+
+## Calls
+A `Summary<T>` takes readings. `length` is from 2 to 10, and 3 to 6 is usual.
+
+| Summary | What it does |
+|-|-|
+| `new(length, spacings)`, `of(values, length, spacings)` | Starts a summary, empty or from a list |
+| `push(value)`, `extend(values)` | Adds the next readings. A NaN is a gap |
+| `push_gap()` | Marks missing readings |
+| `join(later)` | Adds the next chunk. Fails with `Mismatch` if its length or list of spacings differs |
+| `tallies`, `at_spacing(spacing)` | The `Tally` for each spacing |
+| `readings`, `gaps` | How many of each there were |
+
+A `Tally` has the counts at one spacing. Its scores are `none` until it has a group to score.
+
+| Tally | What it gives |
+|-|-|
+| `count(pattern)`, `counts()`, `shares()` | How often patterns occurred, in the order of `Pattern.all(length)` |
+| `seen()` | The patterns that occurred |
+| `untied_groups()`, `tied_groups()` | How many groups had no equal readings, and how many had some |
+| `entropy()`, `entropy_bits()` | Permutation entropy, from 0 (orderly) to 1 (random), or in bits |
+| `time_asymmetry()` | From 0 (the same patterns when played backward) to 1 (none the same) |
+| `rise_balance()` | From -1 (every step falls) to 1 (every step rises) |
+| `distance(other)` | From 0 (the same mix of patterns as another tally) to 1 (none in common) |
+| `missing(one_in: 100)` | The patterns that never occur, once noise would be that unlikely to lack any |
+| `groups_needed(one_in: 100)` | When that is: 152 groups at length 3, 941 at 4, 7,140 at 5, 60,480 at 6 |
+
+A `Pattern` prints as its ranks, so low, high, middle is `021`. It has `ranks()`, `rises()` and
+`reversed()`. Passing `count` or `distance` something of another length panics.
+
+## Before you trust a score
+- **Groups with equal readings are left out,** so look at `tied_groups()` if your readings are
+  coarse. Most other packages rank the earlier reading lower. For their numbers, pass
+  `ties: :earlier_is_lower` to `count`, `counts`, `shares`, `distance` or either entropy.
+- **A join believes that its chunks are adjacent.** If they aren't, call `push_gap()` first.
+- **Short series mislead.** Until there are many more groups than the `length!` patterns, entropy
+  reads low, and asymmetry and distance read high.
+- **"Meaningful" means unlike independent noise,** and not deterministic. A smooth random signal can
+  lack patterns too. The risk is for each tally, so raise `one_in` if you look at many spacings.
+
+Each spacing takes `16 * length!` bytes, and a summary keeps up to `3 * (length - 1)` readings for
+each unit of its widest spacing. On ten million floats, a reading took about 8 ns for each spacing at
+length 3, 26 ns at length 7 and 200 ns at length 10.
+
+## What's proved
+These are proved for readings of Int, F64 and Text, for calls that return.
+- After any pushes, gaps and joins, each count is the number of groups in the whole series that have
+  that pattern's index and no gap along them ([definition.stet](definition.stet)).
+- Joined chunks give exactly the counts of one pass. A join fails only on a mismatch, and then
+  changes nothing.
+- A strictly increasing transformation changes no count. Rounding that merges two values isn't one.
+- The counts of a series with a gap are just those of its two sides.
+- Patterns are called meaningful only once there are `groups_needed()` groups without ties, which is
+  at least five for each pattern. They're then exactly the patterns whose count is 0.
+
+These are only tested:
+- That a pattern's index stands for the right ranks, against a model that ranks groups by sorting.
+- The scores, against Bandt and Pompe's example, cases worked by hand and their symmetries.
+- That `groups_needed()` keeps the risk within `one_in`. [missing.stet](missing.stet) has the argument.
+- Readings of other types.
+
+Indexes and overflow are checked at run time where they aren't proved.
