@@ -4,9 +4,10 @@
 import ./definition {
   Shape, are_ordered_alike, as_reading, occurrences, occurrences_alike, occurrences_gap,
 }
-import ./pattern { Length, Pattern, Spacing }
-import ./summary { Summary }
-import ./tally { Tally, Ties }
+
+// Without this import, updown.stet is also proved as a program of its own. That one never makes a
+// Summary of any type, so it reports the proof steps in the generic methods as not proved.
+import ./updown { Length, Spacing, Summary, Tally }
 
 // Joined chunks give exactly the counts of one pass.
 fn joining_matches_one_pass<T: Ordered + Copy + Owned>(
