@@ -39,8 +39,11 @@ pub fn expect_counts(summary: Summary<Int>, readings: [Int?]) {
   }
 }
 
-fn model_counts(readings: [Int?], length: Int, spacing: Int, ties: Ties) -> Map<List<Int>, Int> {
-  var counts = Map<List<Int>, Int>()
+// How many groups had each list of ranks. Those that never occur aren't in it.
+pub type Counts = Map<List<Int>, Int>
+
+pub fn model_counts(readings: [Int?], length: Int, spacing: Int, ties: Ties) -> Counts {
+  var counts = Counts()
   for run in readings.split_where(reading => reading is none) {
     values = run.filter_map(reading => reading)
     for start in 0..values.size - (length - 1) * spacing {
@@ -61,4 +64,8 @@ fn ranks_by_sorting(group: [Int]) -> List<Int> {
   }
 
   ranks
+}
+
+pub fn factorial(n: Int) -> Int {
+  if n <= 1 { 1 } else { n * factorial(n - 1) }
 }

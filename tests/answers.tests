@@ -1,0 +1,106 @@
+// Compares all that a tally says with what the model's counts give, at every length. The checks
+// visit only the patterns that occur, since there are millions of others at the longest.
+
+import random
+import updown { Length, Pattern, Spacing, Tally, Ties }
+import ./model {
+  Counts, Level, ShortLength, ShortSpacing, factorial, model_counts, summarize, with_gaps,
+}
+
+test "a tally's answers match the model" (
+  levels: [Level],
+  other_levels: [Level],
+  length: ShortLength,
+  spacing: ShortSpacing,
+) {
+  expect_answers(with_gaps(levels), with_gaps(other_levels), length, spacing)
+}
+
+test "a tally's answers match the model at every length, and at narrow and wide spacings" {
+  expect_answers(wandering(1), wandering(2), each(2..=10), each(1, 2, 3, 7, 50))
+}
+
+// A climb with noise, which has two gaps. At every length some of its patterns repeat, some have
+// their reverse, and some only occur in groups with ties.
+fn wandering(seed: Int) -> List<Int?> {
+  var rng = random.new(seed)
+  climb = List.filled_by(600, i => some(i + rng.below(1 + i / 10)))
+  climb + [none] + climb[..400].reversed() + [none] + climb[200..]
+}
+
+fn expect_answers(readings: [Int?], others: [Int?], length: Length, spacing: Spacing) {
+  tally = summarize(readings, length, [spacing]).tallies[0]
+  other = summarize(others, length, [spacing]).tallies[0]
+  for ties in Ties.all {
+    counts = model_counts(readings, length, spacing, ties)
+    other_counts = model_counts(others, length, spacing, ties)
+    expect_shares(tally, counts, ties)
+    expect_close(tally.entropy_bits(ties), entropy_in_base(2.0, counts))
+    expect_close(tally.entropy(ties), entropy_in_base(F64(factorial(length)), counts))
+    expect_close(tally.distance(other, ties), distance(counts, other_counts))
+  }
+
+  untied = model_counts(readings, length, spacing, :left_out)
+  all = model_counts(readings, length, spacing, :earlier_is_lower)
+  expect tally.untied_groups() == total(untied)
+  expect tally.tied_groups() == total(all) - total(untied)
+  expect tally.seen().map(pattern => pattern.ranks()) == untied.keys().sorted()
+  expect_close(tally.rise_balance(), rise_balance(untied))
+
+  backward = model_counts(readings.reversed(), length, spacing, :left_out)
+  expect_close(tally.time_asymmetry(), distance(untied, backward))
+}
+
+fn expect_shares(tally: Tally, expected: Counts, ties: Ties) {
+  counts = tally.counts(ties)
+  expect counts.size == factorial(tally.length) and counts.count(n => n != 0) == expected.size
+
+  shares = tally.shares(ties) else {
+    expect expected.is_empty()
+    return
+  }
+
+  expect shares.size == counts.size and shares.count(share => share != 0.0) == expected.size
+  groups = total(expected)
+  for ranks, count in expected {
+    pattern = Pattern.like(ranks) else panic("ranks all differ")
+    expect tally.count(pattern, ties) == count and counts[pattern.index] == count
+    expect shares[pattern.index] == F64(count) / F64(groups)
+  }
+}
+
+// The model adds its floats in another order, so the last few bits may differ.
+fn expect_close(score: F64?, expected: F64?) {
+  expect (score is none) == (expected is none)
+  if score is some(a) and expected is some(b) { expect (a - b).abs() <= 1e-12 }
+}
+
+fn total(counts: Counts) -> Int { counts.values().sum() }
+
+fn share_of(counts: Counts, ranks: [Int]) -> F64 {
+  F64(counts.get(ranks) else 0) / F64(total(counts))
+}
+
+fn entropy_in_base(base: F64, counts: Counts) -> F64? {
+  if counts.is_empty() { return none }
+  shares = counts.keys().map(ranks => share_of(counts, ranks))
+  -shares.sum(share => share * share.ln()) / base.ln()
+}
+
+fn distance(a: Counts, b: Counts) -> F64? {
+  if a.is_empty() or b.is_empty() { return none }
+  in_either = Set.of(a.keys() + b.keys()).keys()
+  in_either.sum(ranks => (share_of(a, ranks) - share_of(b, ranks)).abs()) / 2.0
+}
+
+fn rise_balance(counts: Counts) -> F64? {
+  var balance = 0, steps = 0
+  for ranks, count in counts {
+    for i in 1..ranks.size {
+      balance += count * (ranks[i] - ranks[i - 1]).sign()
+      steps += count
+    }
+  }
+
+  if steps == 0 { none } else { F64(balance) / F64(steps) }
+}
