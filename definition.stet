@@ -70,6 +70,13 @@ pub spec fn is_equal<T: Ordered + Exact>(series: [T?], i: Int, j: Int) -> Bool {
     and a == b
 }
 
+// The number of orders that some readings can be in.
+pub spec fn factorial(n: Int) -> Int {
+  claim result >= 1
+
+  if n <= 1 { 1 } else { n * factorial(n - 1) }
+}
+
 // A run of readings, as a series with no gaps.
 pub spec fn unbroken<T: Exact>(run: [T]) -> [T?] { run.map(value => some(value)) }
 

@@ -18,7 +18,8 @@ pub type Missing =
 // often this tally is asked as it grows.
 pub fn Tally.missing(self, one_in: Odds = 100) -> Missing {
   // Nothing is called meaningful until noise would be expected to show each pattern five times.
-  claim if result is :meaningful(_) { @untied_groups() >= 5 * pattern_count(@length) }
+  claim if result is :meaningful(_) { @untied.sum() >= 5 * factorial(@length) }
+  claim if result is :meaningful(_) { meets_risk(@untied.sum(), @length, one_in) }
 
   claim (result is :all_seen) == every count in @untied { count > 0 }
   claim if result is :too_early(more) {
@@ -45,9 +46,22 @@ pub fn Tally.missing(self, one_in: Odds = 100) -> Missing {
 // groups of any set miss any pattern is at most n * k * exp(-g / (n * k)). That's within the risk
 // once g >= n * k * ln(n * k * one_in).
 pub fn Tally.groups_needed(self, one_in: Odds = 100) -> Int {
+  claim meets_risk(result, @length, one_in)
+
+  // It doesn't wait much longer than it has to.
+  claim not meets_risk(result - 3 * @length * factorial(@length), @length, one_in)
+
   ways_to_miss = @length * pattern_count(@length)
 
   // A number's natural logarithm is less than 0.7 for each of its bits.
   bits = ways_to_miss.bit_width() + one_in.bit_width()
   (ways_to_miss * bits * 7).ceil_div(10)
+}
+
+// Whether n * k * exp(-g / (n * k)) <= 1 / one_in, in whole numbers. Since exp(-0.7) < 1/2, every
+// 0.7 * n * k groups at least halve the left side.
+pub spec fn meets_risk(groups: Int, length: Length, one_in: Int) -> Bool {
+  ways_to_miss = length * factorial(length)
+  halvings = groups * 10 / (7 * ways_to_miss)
+  halvings >= 0 and 1 << halvings >= ways_to_miss * one_in
 }

@@ -1,6 +1,6 @@
 // The order of a small group of readings, such as low, high, middle.
 
-import ./definition { any_equal, is_below, is_equal, lehmer_code, unbroken }
+import ./definition { any_equal, factorial, is_below, is_equal, lehmer_code, unbroken }
 
 // The number of readings in a group. A tally has two counters for each of the length! patterns,
 // which take 58 MB at a length of 10 and would take 639 MB at 11.
@@ -29,6 +29,8 @@ pub table pattern_count(length: Length) -> Int {
   9  => 362_880
   10 => 3_628_800
 }
+
+claim every length: Length { pattern_count(length) == factorial(length) }
 
 // Returns the pattern of an example, such as [1, 9, 5] for low, high, middle. It returns none if
 // two values are equal, if one is NaN, or if their number isn't a Length.

@@ -2,7 +2,7 @@
 
 part measures, missing
 
-import ./definition { Shape, occurrences, occurrences_across, occurrences_cut, unbroken }
+import ./definition { Shape, factorial, occurrences, occurrences_across, occurrences_cut, unbroken }
 import ./pattern { Length, Pattern, Spacing, has_tie, pattern_count, pattern_index }
 
 // What to make of a group in which two readings are equal. `earlier_is_lower` is the rule of Bandt

@@ -1,6 +1,6 @@
 import random
-import updown { Odds, Pattern, Summary }
-import ./model { ShortLength, tally_of }
+import updown { Length, Odds, Pattern, Summary }
+import ./model { ShortLength, factorial, tally_of }
 
 fn ramp(size: Size) -> List<Int> { List.filled_by(size, i => i) }
 
@@ -12,8 +12,8 @@ test "missing patterns become meaningful at exactly the number of groups that's 
 }
 
 test "longer groups need more readings" {
-  needed = [2, 3, 4, 5, 6, 7].map(length => tally_of(ramp(0), length).groups_needed())
-  expect needed == [28, 152, 941, 7_140, 60_480, 568_008]
+  needed = [2, 3, 4, 5, 6, 7, 8, 9, 10].map(length => tally_of(ramp(0), length).groups_needed())
+  expect needed == [28, 152, 941, 7_140, 60_480, 568_008, 5_870_592, 66_298_176, 838_252_800]
 }
 
 test "a short series can show that nothing is missing" {
@@ -22,6 +22,17 @@ test "a short series can show that nothing is missing" {
 
 test "ties aren't evidence" {
   expect tally_of(List.filled(1000, 5), 3).missing() == :too_early(152)
+}
+
+test "ties neither add to the evidence nor hide a missing pattern, at any spacing" {
+  spacing = each(1, 2, 3, 40)
+  var summary = Summary.of(List.filled(1000, 5), 2, [spacing])
+  summary.push_gap()
+  summary.extend(ramp(spacing + 27).reversed())
+  expect summary.tallies[0].missing() == :too_early(1)
+
+  summary.push(-1)
+  expect summary.tallies[0].missing() is :meaningful(patterns) and "{patterns}" == "[01]"
 }
 
 test "readings that gaps keep out of every group aren't evidence" {
@@ -40,10 +51,27 @@ test "the logistic map never falls twice in a row" {
   expect summary.tallies[1].missing() == :all_seen
 }
 
+// Groups can be dealt into `length` sets in which none overlap. This is the most that the chance
+// can be, for noise, that one of those sets lacks one of the patterns.
+fn risk_after(groups: Int, length: Length) -> F64 {
+  patterns = F64(factorial(length))
+  separate_groups = F64(groups) / F64(length)
+  F64(length) * patterns * (1.0 - 1.0 / patterns).pow(separate_groups)
+}
+
 test "the number of groups that's needed meets the risk" (length: ShortLength, one_in: Odds) {
-  patterns = F64(Pattern.all(length).size)
-  separate_groups = F64(tally_of(ramp(0), length).groups_needed(one_in)) / F64(length)
-  expect F64(length) * patterns * (1.0 - 1.0 / patterns).pow(separate_groups) <= 1.0 / F64(one_in)
+  expect risk_after(tally_of(ramp(0), length).groups_needed(one_in), length) <= 1.0 / F64(one_in)
+}
+
+test "the number of groups that's needed meets the risk at every length" {
+  tally = tally_of(ramp(0), each(2..=10))
+
+  // The margin is least just below a power of two.
+  for bits in 2..=63 {
+    for one_in in [1 << (bits - 1), Int.max_value() >> (63 - bits)] {
+      expect risk_after(tally.groups_needed(one_in), tally.length) <= 1.0 / F64(one_in)
+    }
+  }
 }
 
 test "noise, with few ties or many, raises a false alarm at most once in 100 times" {
