@@ -23,11 +23,11 @@ pub fn Tally.missing(self, one_in: Odds = 100) -> Missing {
 
   claim (result is :all_seen) == every count in @untied { count > 0 }
   claim if result is :too_early(more) {
-    more > 0 and @untied_groups() + more == @groups_needed(one_in)
+    more > 0 and @untied.sum() + more == @groups_needed(one_in)
   }
 
   claim if result is :meaningful(patterns) {
-    @untied_groups() >= @groups_needed(one_in) and every pattern: Pattern {
+    @untied.sum() >= @groups_needed(one_in) and every pattern: Pattern {
       patterns.has(pattern) == (pattern.length == @length and @untied[pattern.index] == 0)
     }
   }

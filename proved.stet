@@ -4,10 +4,35 @@
 import ./definition {
   Shape, are_ordered_alike, as_reading, occurrences, occurrences_alike, occurrences_gap,
 }
+import ./groups { groups_of, is_tied }
+import ./tally { Ties, totals_are_groups }
 
 // Without this import, updown.stet is also proved as a program of its own. That one never makes a
 // Summary of any type, so it reports the proof steps in the generic methods as not proved.
 import ./updown { Length, Spacing, Summary, Tally }
+
+// Every group is counted once, as tied or as untied, and nothing else is.
+fn each_group_is_counted_once<T: Ordered + Copy + Owned>(
+  summary: Summary<T>,
+  at: Size,
+) -> ProofOnly<Bool> {
+  require at < summary.tallies.size
+  claim result
+
+  tally = summary.tallies[at]
+  untied = tally.untied_groups()
+  tied = tally.tied_groups()
+  counts = tally.counts()
+  counts_with_ties = tally.counts(:earlier_is_lower)
+  spec groups = groups_of(summary.series.items, tally.length, tally.spacing)
+  proof totals_are_groups(tally, summary.series.items)
+  proof_only(
+    untied == groups.count(group => not is_tied(group))
+      and tied == groups.count(group => is_tied(group))
+      and counts.sum() == untied
+      and counts_with_ties.sum() == groups.size
+  )
+}
 
 // Joined chunks give exactly the counts of one pass.
 fn joining_matches_one_pass<T: Ordered + Copy + Owned>(
@@ -100,6 +125,7 @@ fn laws_for<T: Ordered + Copy + Owned, U: Ordered + Copy + Owned>(values: [T], o
   _ = only_order_matters(values, others, 3, [1])
   summary = Summary.of(values, 3, [1])
   _ = nothing_spans_a_gap(summary, summary)
+  _ = each_group_is_counted_once(summary, 0)
 }
 
 spec fn have_same_counts(ours: [Tally], theirs: [Tally]) -> Bool {

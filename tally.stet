@@ -1,8 +1,9 @@
 // The counts of each pattern at one spacing.
 
-part measures, missing
+part measures, missing, proofs/tally
 
 import ./definition { Shape, factorial, occurrences, occurrences_across, occurrences_cut, unbroken }
+import ./groups { counts_add_up, groups_of, is_tied }
 import ./pattern { Length, Pattern, Spacing, has_tie, pattern_count, pattern_index }
 
 // What to make of a group in which two readings are equal. `earlier_is_lower` is the rule of Bandt
@@ -99,11 +100,19 @@ pub fn Tally.count(self, pattern: Pattern, ties: Ties = :left_out) -> Int {
 
 // Returns the count of every pattern, in the order of `Pattern.all`.
 pub fn Tally.counts(self, ties: Ties = :left_out) -> List<Int> {
+  claim result.size == @untied.size and every index, count in result {
+    count == @untied[index] + if ties is :earlier_is_lower { @tied[index] } else { 0 }
+  }
+
   Pattern.all(@length).map(pattern => @count(pattern, ties))
 }
 
 // Lists the patterns that some group without a tie has had.
 pub fn Tally.seen(self) -> List<Pattern> {
+  claim every pattern: Pattern {
+    result.has(pattern) == (pattern.length == @length and @untied[pattern.index] > 0)
+  }
+
   Pattern.all(@length).filter(pattern => @count(pattern) > 0)
 }
 

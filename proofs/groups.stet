@@ -1,0 +1,130 @@
+// Lemmas that tie the counts in definition.stet to the groups of a series.
+
+part of groups
+
+pub spec fn index_of<T: Ordered + Exact>(group: [T?]) -> Int {
+  lehmer_code(group, group.size, 1, group.size)
+}
+
+pub spec fn has_shape<T: Ordered + Exact>(group: [T?], shape: Shape) -> Bool {
+  shape.index == index_of(group) and shape.has_tie == is_tied(group)
+}
+
+pub proof fn occurrences_are_groups<T: Ordered + Exact>(
+  series: [T?],
+  length: Length,
+  spacing: Spacing,
+  shape: Shape,
+) {
+  claim occurrences(series, length, spacing, shape)
+    == groups_of(series, length, spacing).count(group => has_shape(group, shape))
+
+  occurrences_up_to(series, series.size, length, spacing, shape)
+}
+
+proof fn occurrences_up_to<T: Ordered + Exact>(
+  series: [T?],
+  end: Int,
+  length: Length,
+  spacing: Spacing,
+  shape: Shape,
+) {
+  spec span = (length - 1) * spacing
+
+  require 0 <= end <= series.size
+  decreases end
+
+  claim occurrences(series[..end], length, spacing, shape)
+    == range_list(0, max(end - span, 0))
+      .filter(start => is_gapless(series, start, start + span))
+      .map(start => group_at(series, start, length, spacing))
+      .count(group => has_shape(group, shape))
+
+  last = end - 1 - span
+  if last >= 0 {
+    occurrences_up_to(series, end - 1, length, spacing, shape)
+    group = group_at(series, last, length, spacing)
+    window = series[..end][last..]
+    prove every i in 0..length {
+      0 <= i * spacing <= span and identical(group[i], window[i * spacing])
+    }
+
+    shape_of_group(window, group, spacing, length)
+    prove ends_with_shape(series[..end], length, spacing, shape)
+      == (is_gapless(series, last, last + span) and has_shape(group, shape))
+  }
+}
+
+// A group has the same shape whether it's spread through a window or gathered into a list.
+proof fn shape_of_group<T: Ordered + Exact>(window: [T?], group: [T?], spacing: Int, digits: Int) {
+  require digits <= group.size
+  require every i in 0..group.size {
+    0 <= i * spacing < window.size and identical(group[i], window[i * spacing])
+  }
+
+  claim lehmer_code(window, group.size, spacing, digits)
+    == lehmer_code(group, group.size, 1, digits)
+  claim any_equal(window, group.size, spacing) == is_tied(group)
+
+  if digits > 0 { shape_of_group(window, group, spacing, digits - 1) }
+}
+
+// Every group has the index of some pattern.
+pub proof fn index_in_range<T: Ordered + Exact>(group: [T?]) {
+  claim 0 <= index_of(group) < factorial(group.size)
+
+  code_in_range(group, group.size)
+}
+
+proof fn code_in_range<T: Ordered + Exact>(group: [T?], digits: Int) {
+  spec code = lehmer_code(group, group.size, 1, digits)
+
+  require 0 <= digits <= group.size
+
+  claim 0 <= code and (code + 1) * factorial(group.size - digits) <= factorial(group.size)
+
+  if digits > 0 { code_in_range(group, digits - 1) }
+}
+
+// Each group is under just one index, so the counts of all the indexes add up to the groups.
+pub proof fn counts_add_up<T: Ordered + Exact>(
+  counts: [Size],
+  series: [T?],
+  length: Length,
+  spacing: Spacing,
+  has_tie: Bool,
+) {
+  require counts.size == factorial(length)
+  require every index in 0..counts.size {
+    counts[index] == occurrences(series, length, spacing, Shape { index, has_tie })
+  }
+
+  claim counts.sum() == groups_of(series, length, spacing).count(group => is_tied(group) == has_tie)
+
+  groups = groups_of(series, length, spacing)
+  prove every index in 0..counts.size {
+    counts[index] == groups.count(group => has_shape(group, Shape { index, has_tie }))
+  } by {
+    occurrences_are_groups(series, length, spacing, Shape { index, has_tie })
+  }
+
+  counts_add_up_to(counts, groups, has_tie, counts.size)
+  prove every group in groups { 0 <= index_of(group) < counts.size } by { index_in_range(group) }
+}
+
+proof fn counts_add_up_to<T: Ordered + Exact>(
+  counts: [Size],
+  groups: [[T?]],
+  has_tie: Bool,
+  end: Int,
+) {
+  require 0 <= end <= counts.size <= 1 << 48
+  require every index in 0..counts.size {
+    counts[index] == groups.count(group => has_shape(group, Shape { index, has_tie }))
+  }
+
+  claim counts[..end].sum()
+    == groups.count(group => 0 <= index_of(group) < end and is_tied(group) == has_tie)
+
+  if end > 0 { counts_add_up_to(counts, groups, has_tie, end - 1) }
+}

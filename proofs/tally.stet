@@ -1,0 +1,20 @@
+// Lemmas about a tally's private counts.
+
+part of tally
+
+pub proof fn totals_are_groups<T: Ordered + Exact>(tally: Tally, series: [T?]) {
+  spec groups = groups_of(series, tally.length, tally.spacing)
+
+  require tally.is_tally_of(series)
+
+  claim tally.untied.sum() == groups.count(group => not is_tied(group))
+  claim tally.tied.sum() == groups.count(group => is_tied(group))
+
+  prove every index in 0..tally.untied.size {
+    tally.untied[index] == tally.recorded(Shape { index, has_tie: false })
+      and tally.tied[index] == tally.recorded(Shape { index, has_tie: true })
+  }
+
+  counts_add_up(tally.untied, series, tally.length, tally.spacing, false)
+  counts_add_up(tally.tied, series, tally.length, tally.spacing, true)
+}
