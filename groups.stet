@@ -1,10 +1,11 @@
 // The groups of a series, as a user would describe them, for claims to refer to. These definitions
 // know nothing of how patterns are numbered or counted. In a series, none stands for a gap.
 
-part proofs/groups
+part proofs/groups, proofs/ranks
 
 import ./definition {
   Shape, any_equal, ends_with_shape, factorial, is_below, is_equal, lehmer_code, occurrences,
+  unbroken,
 }
 import ./pattern { Length, Spacing }
 
@@ -29,3 +30,13 @@ pub spec fn reading_at<T: Exact>(series: [T?], at: Int) -> T? {
 
 // Whether any two readings of a group are equal.
 pub spec fn is_tied<T: Ordered + Exact>(group: [T?]) -> Bool { any_equal(group, group.size, 1) }
+
+// The rank of each reading of a group, which is the number of others that are lower than it.
+pub spec fn ranks_of<T: Ordered + Exact>(group: [T?]) -> [Int] {
+  range_list(0, group.size).map(i => range_list(0, group.size).count(j => is_lower(group, j, i)))
+}
+
+// Of two equal readings, the earlier is taken as the lower.
+pub spec fn is_lower<T: Ordered + Exact>(group: [T?], i: Int, j: Int) -> Bool {
+  is_below(group, i, j) or (i < j and is_equal(group, i, j))
+}

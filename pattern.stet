@@ -1,6 +1,10 @@
 // The order of a small group of readings, such as low, high, middle.
 
 import ./definition { any_equal, factorial, is_below, is_equal, lehmer_code, unbroken }
+import ./groups {
+  index_of, index_stands_for_ranks, is_rankable, is_tied, ranks_of, ranks_rank_themselves,
+  take_rank,
+}
 
 // The number of readings in a group. A tally has two counters for each of the length! patterns,
 // which take 58 MB at a length of 10 and would take 639 MB at 11.
@@ -35,6 +39,14 @@ claim every length: Length { pattern_count(length) == factorial(length) }
 // Returns the pattern of an example, such as [1, 9, 5] for low, high, middle. It returns none if
 // two values are equal, if one is NaN, or if their number isn't a Length.
 pub fn Pattern.like<T: Ordered>(example: [T]) -> Pattern? {
+  spec group = unbroken(example)
+
+  claim (result is not none)
+    == (2 <= group.size <= 10 and is_rankable(group) and not is_tied(group))
+  claim if result is some(pattern) { pattern.ranks() == ranks_of(group) } by {
+    if result is some(pattern) { index_stands_for_ranks(group, pattern.ranks()) }
+  }
+
   length = try Length.of(example.size)
   if example.any(value => is_unordered(value)) or has_tie(example, length, 1) { return none }
   Pattern { length, index: pattern_index(example, length, 1) }
@@ -47,10 +59,27 @@ pub fn Pattern.all(length: Length) -> List<Pattern> {
 
 // Returns the rank of each reading, from the earliest to the latest. The lowest has rank 0.
 pub fn Pattern.ranks(self) -> List<Int> {
+  claim never panics
+  claim terminates
+  claim is_permutation(result, range_list(0, @length))
+  claim index_of(unbroken(result)) == @index
+
   var unused = List.filled_by(@length, rank => rank), ranks = List<Int>()
   var place_value = pattern_count(@length)
   for choices in reverse 1..=@length {
+    invariant ranks.size + unused.size == @length and unused.size == choices
+    invariant place_value == factorial(unused.size)
+    invariant every j in 0..unused.size {
+      every i in 0..j { unused[i] < unused[j] }
+    }
+
+    invariant is_permutation(ranks + unused, range_list(0, @length))
+    invariant lehmer_code(unbroken(ranks + unused), @length, 1, ranks.size) == @index / place_value
+
     place_value /= choices
+    prove place_value == factorial(choices - 1)
+    proof take_rank(ranks, unused, @index / place_value % choices)
+    prove @index / place_value / choices == @index / (place_value * choices)
     ranks.push(unused.remove(@index / place_value % choices))
   }
 
@@ -59,11 +88,18 @@ pub fn Pattern.ranks(self) -> List<Int> {
 
 // Returns the pattern that the same readings have when time runs backward.
 pub fn Pattern.reversed(self) -> Pattern {
+  claim result.ranks() == @ranks().reversed() by {
+    ranks_rank_themselves(@ranks().reversed())
+    index_stands_for_ranks(unbroken(@ranks().reversed()), result.ranks())
+  }
+
   Pattern { length: @length, index: pattern_index(@ranks().reversed(), @length, 1) }
 }
 
 // Returns how many of the steps from one reading to the next go up.
 pub fn Pattern.rises(self) -> Int {
+  claim result == range_list(1, @length).count(i => @ranks()[i - 1] < @ranks()[i])
+
   ranks = @ranks()
   var rises = 0
   for i in 1..ranks.size { rises += Int(ranks[i - 1] < ranks[i]) }

@@ -9,7 +9,7 @@ import ./tally { Ties, totals_are_groups }
 
 // Without this import, updown.stet is also proved as a program of its own. That one never makes a
 // Summary of any type, so it reports the proof steps in the generic methods as not proved.
-import ./updown { Length, Spacing, Summary, Tally }
+import ./updown { Length, Pattern, Spacing, Summary, Tally }
 
 // Every group is counted once, as tied or as untied, and nothing else is.
 fn each_group_is_counted_once<T: Ordered + Copy + Owned>(
@@ -123,6 +123,7 @@ fn laws_for<T: Ordered + Copy + Owned, U: Ordered + Copy + Owned>(values: [T], o
   _ = joining_matches_one_pass([copy values], 3, [1])
   _ = only_order_matters(values, values, 3, [1])
   _ = only_order_matters(values, others, 3, [1])
+  _ = Pattern.like(values)
   summary = Summary.of(values, 3, [1])
   _ = nothing_spans_a_gap(summary, summary)
   _ = each_group_is_counted_once(summary, 0)
