@@ -40,3 +40,8 @@ pub spec fn ranks_of<T: Ordered + Exact>(group: [T?]) -> [Int] {
 pub spec fn is_lower<T: Ordered + Exact>(group: [T?], i: Int, j: Int) -> Bool {
   is_below(group, i, j) or (i < j and is_equal(group, i, j))
 }
+
+// The number of groups that have these ranks, of those without a tie or of all.
+pub spec fn count_ranked<T: Ordered + Exact>(groups: [[T?]], ranks: [Int], with_ties: Bool) -> Int {
+  groups.count(group => ranks_of(group) == ranks and (with_ties or not is_tied(group)))
+}

@@ -1,15 +1,15 @@
-// Laws that compare several summaries. Each makes the real calls, and returns whether the law held.
-// This file is only here for its proofs, and the package's users can't import it.
+// Laws about what a user gets from several calls. Each makes the real calls, and returns whether
+// the law held. This file is only here for its proofs, and the package's users can't import it.
 
 import ./definition {
   Shape, are_ordered_alike, as_reading, occurrences, occurrences_alike, occurrences_gap,
 }
-import ./groups { groups_of, is_tied }
-import ./tally { Ties, totals_are_groups }
+import ./groups { count_ranked, groups_of, is_tied, occurrences_have_ranks }
+import ./tally { meets_risk, totals_are_groups }
 
 // Without this import, updown.stet is also proved as a program of its own. That one never makes a
 // Summary of any type, so it reports the proof steps in the generic methods as not proved.
-import ./updown { Length, Pattern, Spacing, Summary, Tally }
+import ./updown { Length, Odds, Pattern, Spacing, Summary, Tally, Ties }
 
 // Every group is counted once, as tied or as untied, and nothing else is.
 fn each_group_is_counted_once<T: Ordered + Copy + Owned>(
@@ -31,6 +31,59 @@ fn each_group_is_counted_once<T: Ordered + Copy + Owned>(
       and tied == groups.count(group => is_tied(group))
       and counts.sum() == untied
       and counts_with_ties.sum() == groups.size
+  )
+}
+
+// A pattern's count is the number of groups that really have its ranks. Those with equal readings
+// are left out unless the caller asks for them.
+fn counts_are_of_real_ranks<T: Ordered + Copy + Owned>(
+  summary: Summary<T>,
+  at: Size,
+  pattern: Pattern,
+  ties: Ties,
+) -> ProofOnly<Bool> {
+  require at < summary.tallies.size, pattern.length == summary.tallies[at].length
+  claim result
+
+  tally = summary.tallies[at]
+  ranks = pattern.ranks()
+  count = tally.count(pattern, ties)
+  listed = tally.counts(ties)[pattern.index]
+  is_seen = tally.seen().has(pattern)
+  spec groups = groups_of(summary.series.items, tally.length, tally.spacing)
+  proof occurrences_have_ranks(
+    summary.series.items, tally.length, tally.spacing, pattern.index, ranks,
+  )
+  proof_only(
+    count == count_ranked(groups, ranks, ties is :earlier_is_lower)
+      and listed == count
+      and is_seen == (count_ranked(groups, ranks, false) > 0)
+  )
+}
+
+// A pattern is reported exactly when no group without a tie has it, and there are enough of those.
+fn missing_patterns_need_evidence<T: Ordered + Copy + Owned>(
+  summary: Summary<T>,
+  at: Size,
+  pattern: Pattern,
+  one_in: Odds,
+) -> ProofOnly<Bool> {
+  require at < summary.tallies.size, pattern.length == summary.tallies[at].length
+  claim result
+
+  tally = summary.tallies[at]
+  ranks = pattern.ranks()
+  needed = tally.groups_needed(one_in)
+  is_reported = tally.missing(one_in) is :meaningful(patterns) and patterns.has(pattern)
+  spec groups = groups_of(summary.series.items, tally.length, tally.spacing)
+  spec evidence = groups.count(group => not is_tied(group))
+  proof totals_are_groups(tally, summary.series.items)
+  proof occurrences_have_ranks(
+    summary.series.items, tally.length, tally.spacing, pattern.index, ranks,
+  )
+  proof_only(
+    is_reported == (count_ranked(groups, ranks, false) == 0 and evidence >= needed)
+      and if is_reported { meets_risk(evidence, tally.length, one_in) }
   )
 }
 
@@ -123,10 +176,12 @@ fn laws_for<T: Ordered + Copy + Owned, U: Ordered + Copy + Owned>(values: [T], o
   _ = joining_matches_one_pass([copy values], 3, [1])
   _ = only_order_matters(values, values, 3, [1])
   _ = only_order_matters(values, others, 3, [1])
-  _ = Pattern.like(values)
   summary = Summary.of(values, 3, [1])
   _ = nothing_spans_a_gap(summary, summary)
   _ = each_group_is_counted_once(summary, 0)
+  pattern = Pattern.like(values.first_items(3)) else return
+  _ = counts_are_of_real_ranks(summary, 0, pattern, :left_out)
+  _ = missing_patterns_need_evidence(summary, 0, pattern, 100)
 }
 
 spec fn have_same_counts(ours: [Tally], theirs: [Tally]) -> Bool {

@@ -26,6 +26,9 @@ pub type Summary<T: Ordered + Copy + Owned> {
 }
   // However a summary was put together, its counts are those of its whole series.
   claim every tally in @tallies { tally.is_tally_of(@series.items) }
+  claim every reading in @series.items {
+    if reading is some(value) { value == value }
+  }
   claim @gaps == @series.items.count(reading => reading is none)
     and @readings + @gaps == @series.items.size
   claim every tally in @tallies { tally.span() <= @reach }

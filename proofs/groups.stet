@@ -128,3 +128,38 @@ proof fn counts_add_up_to<T: Ordered + Exact>(
 
   if end > 0 { counts_add_up_to(counts, groups, has_tie, end - 1) }
 }
+
+// What's counted under a pattern's index is the groups that have its ranks.
+pub proof fn occurrences_have_ranks<T: Ordered + Exact>(
+  series: [T?],
+  length: Length,
+  spacing: Spacing,
+  index: Int,
+  ranks: [Int],
+) {
+  spec groups = groups_of(series, length, spacing)
+  spec untied = occurrences(series, length, spacing, Shape { index, has_tie: false })
+  spec tied = occurrences(series, length, spacing, Shape { index, has_tie: true })
+
+  require every reading in series {
+    if reading is some(value) { value == value }
+  }
+
+  require is_permutation(ranks, range_list(0, length)), index == index_of(unbroken(ranks))
+
+  claim untied == count_ranked(groups, ranks, false)
+  claim untied + tied == count_ranked(groups, ranks, true)
+
+  occurrences_are_groups(series, length, spacing, Shape { index, has_tie: false })
+  occurrences_are_groups(series, length, spacing, Shape { index, has_tie: true })
+  prove every start in 0..series.size {
+    if is_gapless(series, start, start + (length - 1) * spacing) {
+      is_rankable(group_at(series, start, length, spacing))
+    }
+  }
+
+  prove every group in groups { group.size == length and is_rankable(group) }
+  prove every group in groups { (index_of(group) == index) == (ranks_of(group) == ranks) } by {
+    index_stands_for_ranks(group, ranks)
+  }
+}
