@@ -7,7 +7,7 @@ import ./definition {
   Shape, any_equal, ends_with_shape, factorial, is_below, is_equal, lehmer_code, occurrences,
   unbroken,
 }
-import ./pattern { Length, Spacing }
+import ./pattern { Length, Pattern, Spacing, pattern_count }
 
 // Every group of a series that has no gap anywhere along it, from the earliest to the latest.
 pub spec fn groups_of<T: Exact>(series: [T?], length: Length, spacing: Spacing) -> [[T?]] {
@@ -44,4 +44,9 @@ pub spec fn is_lower<T: Ordered + Exact>(group: [T?], i: Int, j: Int) -> Bool {
 // The number of groups that have these ranks, of those without a tie or of all.
 pub spec fn count_ranked<T: Ordered + Exact>(groups: [[T?]], ranks: [Int], with_ties: Bool) -> Int {
   groups.count(group => ranks_of(group) == ranks and (with_ties or not is_tied(group)))
+}
+
+// The number of steps from one reading of a group to the next that go up.
+pub spec fn rises_in<T: Ordered + Exact>(group: [T?]) -> Int {
+  range_list(1, group.size).count(i => is_below(group, i - 1, i))
 }

@@ -35,16 +35,34 @@ pub fn Tally.time_asymmetry(self) -> F64? {
 // Returns the share of the steps within groups that rise, less the share that fall, from -1 to 1.
 // It's positive for a series that climbs slowly and drops quickly. Groups with ties are left out.
 pub fn Tally.rise_balance(self) -> F64? {
+  claim is_balance(result, @untied_rises(), @untied.sum() * (@length - 1))
+
   steps = @untied_groups() * (@length - 1)
   if steps == 0 { return none }
 
   rises = @seen().sum(pattern => pattern.rises() * @count(pattern))
+  prove rises == @untied_rises() by {
+    filter_sum(
+      Pattern.all(@length),
+      pattern => @count(pattern) > 0,
+      pattern => pattern.rises() * @count(pattern),
+    )
+  }
+
   falls = steps - rises
   F64(rises - falls) / F64(steps)
 }
 
 // Returns the fraction of the groups that had each pattern, in the order of `Pattern.all`.
 pub fn Tally.shares(self, ties: Ties = :left_out) -> List<F64>? {
+  spec groups = @counts(ties).sum()
+
+  claim (result is none) == (groups == 0)
+  claim if result is some(shares) {
+    shares.size == @untied.size
+      and every index, count in @counts(ties) { identical(shares[index], F64(count) / F64(groups)) }
+  }
+
   counts = @counts(ties)
   total = counts.sum()
   if total == 0 { return none }
@@ -65,4 +83,22 @@ fn distance_between(ours: [Int], theirs: [Int]) -> F64? {
   }
 
   F64(excess) / F64(our_total * their_total)
+}
+
+// The number of rising steps in all the groups without ties.
+pub spec fn Tally.untied_rises(self) -> Int {
+  range_list(0, @untied.size).sum(index => if 0 <= index < @untied.size {
+    Pattern { length: @length, index }.rises() * @untied[index]
+  } else {
+    0
+  })
+}
+
+// Whether a score is the share of some steps that rise, less the share that don't.
+pub spec fn is_balance(score: F64?, rises: Int, steps: Int) -> Bool {
+  if steps == 0 { return score is none }
+  lead = rises - (steps - rises)
+  0 < steps <= Int.max_value()
+    and Int.min_value() <= lead <= Int.max_value()
+    and identical(score, some(F64(lead) / F64(steps)))
 }

@@ -98,6 +98,8 @@ pub fn Pattern.reversed(self) -> Pattern {
 
 // Returns how many of the steps from one reading to the next go up.
 pub fn Pattern.rises(self) -> Int {
+  claim never panics
+  claim terminates
   claim result == range_list(1, @length).count(i => @ranks()[i - 1] < @ranks()[i])
 
   ranks = @ranks()

@@ -4,8 +4,8 @@
 import ./definition {
   Shape, are_ordered_alike, as_reading, occurrences, occurrences_alike, occurrences_gap,
 }
-import ./groups { count_ranked, groups_of, is_tied, occurrences_have_ranks }
-import ./tally { meets_risk, totals_are_groups }
+import ./groups { count_ranked, groups_of, is_tied, occurrences_have_ranks, rises_in }
+import ./tally { is_balance, meets_risk, rises_are_of_groups, totals_are_groups }
 
 // Without this import, updown.stet is also proved as a program of its own. That one never makes a
 // Summary of any type, so it reports the proof steps in the generic methods as not proved.
@@ -85,6 +85,34 @@ fn missing_patterns_need_evidence<T: Ordered + Copy + Owned>(
     is_reported == (count_ranked(groups, ranks, false) == 0 and evidence >= needed)
       and if is_reported { meets_risk(evidence, tally.length, one_in) }
   )
+}
+
+// The balance is that of the real steps in the groups without ties, so equal readings never pass
+// for a rise or a fall.
+fn balance_is_of_real_steps<T: Ordered + Copy + Owned>(
+  summary: Summary<T>,
+  at: Size,
+) -> ProofOnly<Bool> {
+  require at < summary.tallies.size
+  claim result
+
+  tally = summary.tallies[at]
+  balance = tally.rise_balance()
+  spec groups = groups_of(summary.series.items, tally.length, tally.spacing)
+  spec rises = groups.sum(group => if is_tied(group) { 0 } else { rises_in(group) })
+  spec steps = groups.count(group => not is_tied(group)) * (tally.length - 1)
+  proof totals_are_groups(tally, summary.series.items)
+  proof rises_are_of_groups(tally, summary.series.items)
+  proof_only(is_balance(balance, rises, steps))
+}
+
+// Unless the caller asks for them, groups with ties have no say in these scores.
+pub proof fn ties_are_ignored(a: Tally, b: Tally, other: Tally) {
+  require a.length == b.length, other.length == a.length, a.counts() == b.counts()
+  claim identical(a.shares(), b.shares())
+  claim identical(a.entropy_bits(), b.entropy_bits()) and identical(a.entropy(), b.entropy())
+  claim identical(a.distance(other), b.distance(other))
+  claim identical(other.distance(a), other.distance(b))
 }
 
 // Joined chunks give exactly the counts of one pass.
@@ -178,7 +206,9 @@ fn laws_for<T: Ordered + Copy + Owned, U: Ordered + Copy + Owned>(values: [T], o
   _ = only_order_matters(values, others, 3, [1])
   summary = Summary.of(values, 3, [1])
   _ = nothing_spans_a_gap(summary, summary)
+  _ = summary.at_spacing(1)
   _ = each_group_is_counted_once(summary, 0)
+  _ = balance_is_of_real_steps(summary, 0)
   pattern = Pattern.like(values.first_items(3)) else return
   _ = counts_are_of_real_ranks(summary, 0, pattern, :left_out)
   _ = missing_patterns_need_evidence(summary, 0, pattern, 100)

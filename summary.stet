@@ -176,6 +176,9 @@ fn Summary.counts_same_groups(self, other: Summary<T>) -> Bool {
 
 // Returns the counts at a spacing, or none if it isn't one of this summary's.
 pub fn Summary.at_spacing(self, spacing: Int) -> read Tally? {
+  claim (result is none) == every tally in @tallies { tally.spacing != spacing }
+  claim if result is some(tally) { tally.spacing == spacing and @tallies.has(tally) }
+
   @tallies.first_where(tally => tally.spacing == spacing)
 }
 

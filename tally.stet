@@ -3,7 +3,9 @@
 part measures, missing, proofs/tally
 
 import ./definition { Shape, factorial, occurrences, occurrences_across, occurrences_cut, unbroken }
-import ./groups { counts_add_up, groups_of, is_tied }
+import ./groups {
+  counts_add_up, groups_of, index_in_range, index_of, is_tied, rises_add_up, rises_in,
+}
 import ./pattern { Length, Pattern, Spacing, has_tie, pattern_count, pattern_index }
 
 // What to make of a group in which two readings are equal. `earlier_is_lower` is the rule of Bandt

@@ -152,14 +152,83 @@ pub proof fn occurrences_have_ranks<T: Ordered + Exact>(
 
   occurrences_are_groups(series, length, spacing, Shape { index, has_tie: false })
   occurrences_are_groups(series, length, spacing, Shape { index, has_tie: true })
+  groups_are_rankable(series, length, spacing)
+  prove every group in groups { (index_of(group) == index) == (ranks_of(group) == ranks) } by {
+    index_stands_for_ranks(group, ranks)
+  }
+}
+
+proof fn groups_are_rankable<T: Ordered + Exact>(series: [T?], length: Length, spacing: Spacing) {
+  require every reading in series {
+    if reading is some(value) { value == value }
+  }
+
+  claim every group in groups_of(series, length, spacing) {
+    group.size == length and is_rankable(group)
+  }
+
   prove every start in 0..series.size {
     if is_gapless(series, start, start + (length - 1) * spacing) {
       is_rankable(group_at(series, start, length, spacing))
     }
   }
+}
 
-  prove every group in groups { group.size == length and is_rankable(group) }
-  prove every group in groups { (index_of(group) == index) == (ranks_of(group) == ranks) } by {
-    index_stands_for_ranks(group, ranks)
+// Weighing each pattern's count by its rises gives the rises in the groups themselves.
+pub proof fn rises_add_up<T: Ordered + Exact>(
+  counts: [Size],
+  series: [T?],
+  length: Length,
+  spacing: Spacing,
+  end: Int,
+) {
+  spec groups = groups_of(series, length, spacing)
+
+  require every reading in series {
+    if reading is some(value) { value == value }
+  }
+
+  require 0 <= end <= counts.size, counts.size == pattern_count(length)
+  require every index in 0..counts.size {
+    counts[index] == occurrences(series, length, spacing, Shape { index, has_tie: false })
+  }
+
+  claim range_list(0, end).sum(index => if 0 <= index < counts.size {
+    Pattern { length, index }.rises() * counts[index]
+  } else {
+    0
+  })
+    == groups.sum(group => if 0 <= index_of(group) < end and not is_tied(group) {
+      rises_in(group)
+    } else {
+      0
+    })
+
+  if end > 0 {
+    pattern = Pattern { length, index: end - 1 }
+    shape = Shape { index: end - 1, has_tie: false }
+    rises_add_up(counts, series, length, spacing, end - 1)
+    occurrences_are_groups(series, length, spacing, shape)
+    groups_are_rankable(series, length, spacing)
+    prove every group in groups {
+      if has_shape(group, shape) { rises_in(group) == pattern.rises() }
+    } by {
+      rises_are_real(group, pattern)
+    }
+
+    equal_rises_multiply(groups, shape, pattern.rises())
+  }
+}
+
+proof fn equal_rises_multiply<T: Ordered + Exact>(groups: [[T?]], shape: Shape, rises: Int) {
+  require every group in groups {
+    if has_shape(group, shape) { rises_in(group) == rises }
+  }
+
+  claim groups.sum(group => if has_shape(group, shape) { rises_in(group) } else { 0 })
+    == rises * groups.count(group => has_shape(group, shape))
+
+  if groups.size > 0 {
+    equal_rises_multiply(groups[..groups.size - 1], shape, rises)
   }
 }

@@ -231,3 +231,22 @@ proof fn last_digits_match(a: Int, digit_a: Int, b: Int, digit_b: Int, base: Int
   require 0 <= digit_a < base, 0 <= digit_b < base, a * base + digit_a == b * base + digit_b
   claim a == b and digit_a == digit_b
 }
+
+proof fn rises_are_real<T: Ordered + Exact>(group: [T?], pattern: Pattern) {
+  require is_rankable(group),
+    not is_tied(group),
+    group.size == pattern.length,
+    index_of(group) == pattern.index
+  claim rises_in(group) == pattern.rises()
+
+  ranks = pattern.ranks()
+  index_stands_for_ranks(group, ranks)
+  readings_are_in_order(group)
+  ranks_keep_order(group)
+  prove every i in 1..group.size {
+    is_lower(group, i - 1, i) == is_lower(unbroken(ranks), i - 1, i)
+      and not is_equal(group, i, i - 1)
+  }
+
+  prove every i in 1..group.size { is_below(group, i - 1, i) == (ranks[i - 1] < ranks[i]) }
+}
