@@ -23,3 +23,5 @@
 - An infinity is an ordinary reading, and 0.0 ties with -0.0.
 - A tie is any two equal readings in a group, even if they aren't neighbors.
 - The list of spacings may be empty or have repeats. It gets one tally for each entry.
+- Two summaries with no spacings can be joined even if their lengths differ, since they have no counts.
+- A summary counts up to 2^56 readings, and panics beyond that.

@@ -42,3 +42,7 @@ test "a reading's rank is the number of readings below it" (values: [Int; 10], l
   expect Pattern.like(group)?.ranks() == ranks
   expect Pattern.like(group)?.reversed() == Pattern.like(group.reversed())
 }
+
+test "patterns are listed in dictionary order" {
+  expect Pattern.all(each(2..=7)).map(pattern => "{pattern}").is_sorted()
+}

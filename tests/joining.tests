@@ -76,3 +76,5 @@ test "a join with another length or other spacings fails, and changes nothing" {
   summary.push(0)
   expect_counts(summary, [1, 3, 2, 4, 0])
 }
+
+expect "{Mismatch {}}" == "summaries can only be joined if they have the same length and spacings"

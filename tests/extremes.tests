@@ -1,0 +1,73 @@
+import sim
+import tasks
+import updown { Mismatch, Pattern, Summary }
+import ./model { tally_of }
+
+// Each doubling adds a copy of the whole series after a gap.
+fn doubled(values: [Int], times: Int) -> Summary<Int> {
+  var summary = Summary.of(values, 3, [1])
+  summary.push_gap()
+  for _ in 0..times { summary.join(copy summary) }
+  summary
+}
+
+test "the scores are the same with nearly as many readings as a summary can count" {
+  series = [4, 7, 9, 10, 6, 11, 3, 3]
+  small = tally_of(series, 3)
+  large = doubled(series, 52).tallies[0]
+  expect large.untied_groups() == 5 << 52 and large.tied_groups() == 1 << 52
+  expect large.shares() == small.shares() and large.entropy() == small.entropy()
+  expect large.rise_balance() == 0.4 and large.time_asymmetry() == 1.0
+  expect large.distance(small) == 0.0
+  expect large.distance(doubled([1, 2, 3], 52).tallies[0]) == 0.6
+  expect large.missing(Int.max_value()) is :meaningful(patterns)
+    and "{patterns}" == "[021, 201, 210]"
+}
+
+test "more readings than can be counted panic, and don't wrap" {
+  sim.allow_panics(1)
+  expect tasks.isolated(() => doubled([1, 2, 3], 64).readings) fails tasks.StopReport { .. }
+}
+
+test "a pattern or a tally of another length panics" {
+  sim.allow_panics(2)
+  tally = tally_of([1, 2, 3], 3)
+  expect tasks.isolated(() => tally.count(Pattern.all(2)[0])) fails tasks.StopReport { .. }
+  expect tasks.isolated(() => tally.distance(tally_of([1, 2], 2))) fails tasks.StopReport { .. }
+}
+
+test "one group of each pattern scores 1, and one of every other pattern scores a bit less" {
+  length = each(2..=7)
+  var all = Summary<Int>.new(length, [1]), half = Summary<Int>.new(length, [1])
+  for pattern in Pattern.all(length) {
+    all.extend(pattern.ranks())
+    all.push_gap()
+    if pattern.index % 2 == 0 { half.extend(pattern.ranks()) }
+    half.push_gap()
+  }
+
+  bits = F64(Pattern.all(length).size).log2()
+  expect all.tallies[0].missing() == :all_seen
+  expect all.tallies[0].entropy() is some(even) and 1.0 - 1e-12 <= even <= 1.0
+  expect half.tallies[0].entropy() is some(less) and (less * bits - (bits - 1.0)).abs() <= 1e-9
+}
+
+test "the smallest and largest readings are only compared" {
+  ints = [Int.min_value(), Int.max_value(), Int.max_value() - 1, Int.min_value() + 1]
+  floats = [-F64.max_value(), F64.infinity(), F64.max_value(), F64.from_bits(1)]
+  expect "{tally_of(ints, 4).seen()}" == "[0321]" and tally_of(floats, 4) == tally_of(ints, 4)
+}
+
+test "zero ties with negative zero, and a reading that holds a NaN is a gap" {
+  expect tally_of([-0.0, 0.0, -0.0], 2).tied_groups() == 2
+
+  summary = Summary.of([(1, 0.0), (2, 0.0 / 0.0), (3, 0.0), (4, 0.0)], 2, [1])
+  expect summary.gaps == 1 and summary.tallies[0].counts(:earlier_is_lower) == [1, 0]
+}
+
+test "with no spacings there are no counts to mix up, so any lengths join" {
+  var summary = Summary.of([1, 2], 3, [])
+  summary.join(Summary.of([3], 4, []))
+  expect summary.readings == 3
+  expect summary.join(Summary.of([4], 3, [1])) fails Mismatch {}
+}
