@@ -69,6 +69,8 @@ pub fn Pattern.ranks(self) -> List<Int> {
   for choices in reverse 1..=@length {
     invariant ranks.size + unused.size == @length and unused.size == choices
     invariant place_value == factorial(unused.size)
+
+    // The unused ranks stay in order, so each digit is the number of later ranks below its own.
     invariant every j in 0..unused.size {
       every i in 0..j { unused[i] < unused[j] }
     }

@@ -16,15 +16,9 @@ pub proof fn take_rank(ranks: [Int], unused: [Int], digit: Int) {
   claim lehmer_code(unbroken(ranks + rest), length, 1, ranks.size + 1)
     == lehmer_code(unbroken(ranks + unused), length, 1, ranks.size) * unused.size + digit
 
-  prove is_permutation(rest, unused)
   later_order_is_ignored(ranks, rest, unused, ranks.size)
-  digit_is_count(ranks + rest, ranks.size, ranks.size + 1)
   count_below_sorted(unused, digit)
-  prove (ranks + rest)[ranks.size + 1..] == unused.without(digit)
   prove unused.without(digit).count(rank => rank < unused[digit]) == digit
-  prove range_list(ranks.size + 1, length)
-      .count(j => is_below(unbroken(ranks + rest), j, ranks.size))
-    == digit
 }
 
 proof fn count_below_sorted(values: [Int], at: Int) {
@@ -34,9 +28,6 @@ proof fn count_below_sorted(values: [Int], at: Int) {
   }
 
   claim values.count(value => value < values[at]) == at
-
-  prove values[..at].count(value => value < values[at]) == at
-  prove values[at..].count(value => value < values[at]) == 0
 }
 
 // The digits for the first readings don't depend on the order of the rest.
@@ -74,7 +65,6 @@ pub proof fn ranks_rank_themselves(ranks: [Int]) {
   }
 
   prove every i in 0..ranks.size { ranks_of(unbroken(ranks))[i] == ranks[i] } by {
-    digit_is_count(ranks, i, 0)
     prove 0 <= ranks[i] < ranks.size
     count_below_sorted(range_list(0, ranks.size), ranks[i])
     prove ranks.count(rank => rank < ranks[i]) == ranks[i]

@@ -10,11 +10,6 @@ pub proof fn totals_are_groups<T: Ordered + Exact>(tally: Tally, series: [T?]) {
   claim tally.untied.sum() == groups.count(group => not is_tied(group))
   claim tally.tied.sum() == groups.count(group => is_tied(group))
 
-  prove every index in 0..tally.untied.size {
-    tally.untied[index] == tally.recorded(Shape { index, has_tie: false })
-      and tally.tied[index] == tally.recorded(Shape { index, has_tie: true })
-  }
-
   counts_add_up(tally.untied, series, tally.length, tally.spacing, false)
   counts_add_up(tally.tied, series, tally.length, tally.spacing, true)
 }
@@ -29,10 +24,6 @@ pub proof fn rises_are_of_groups<T: Ordered + Exact>(tally: Tally, series: [T?])
 
   claim tally.untied_rises()
     == groups.sum(group => if is_tied(group) { 0 } else { rises_in(group) })
-
-  prove every index in 0..tally.untied.size {
-    tally.untied[index] == tally.recorded(Shape { index, has_tie: false })
-  }
 
   rises_add_up(tally.untied, series, tally.length, tally.spacing, tally.untied.size)
   prove every group in groups { 0 <= index_of(group) < tally.untied.size } by {
