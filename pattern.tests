@@ -40,6 +40,8 @@ test "a reading's rank is the number of readings below it" (values: [Int; 10], l
   group = List.filled_by(length, i => (values[i], i))
   ranks = group.map(value => group.count(other => other < value))
   expect Pattern.like(group)?.ranks() == ranks
+  expect Pattern.like(group) is some(pattern)
+    and "{pattern}".bytes.map(digit => Int(digit - '0')) == ranks
   expect Pattern.like(group)?.reversed() == Pattern.like(group.reversed())
 }
 

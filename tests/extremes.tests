@@ -24,6 +24,17 @@ test "the scores are the same with nearly as many readings as a summary can coun
     and "{patterns}" == "[021, 201, 210]"
 }
 
+test "a pattern that's one in a billion still counts" {
+  var summary = doubled([1, 2, 3], 30)
+  summary.extend([3, 2, 1])
+  tally = summary.tallies[0]
+  expect "{tally.seen()}" == "[012, 210]"
+  expect tally.missing() == :meaningful(Pattern.all(3)[1..5])
+
+  // This is (30 + 1 / ln 2) / 2^30, to seven figures.
+  expect tally.entropy_bits() is some(bits) and (bits - 2.928329e-8).abs() <= 1e-14
+}
+
 test "more readings than can be counted panic, and don't wrap" {
   sim.allow_panics(1)
   expect tasks.isolated(() => doubled([1, 2, 3], 64).readings) fails tasks.StopReport { .. }

@@ -1,4 +1,5 @@
 import random
+import updown { Summary }
 import ./model { Level, ShortLength, tally_of }
 
 // Bandt and Pompe give 0.918 and 1.522 bits.
@@ -40,6 +41,11 @@ test "distance compares shares, whatever the sizes of the series" {
   expect ramp.distance(tally_of([5, 6, 7, 8, 9], 2)) == 0.0
   expect ramp.distance(tally_of([5, 6, 7, 8, 0], 2)) == 0.25
   expect ramp.distance(tally_of([9, 8], 2)) == 1.0
+}
+
+test "distance compares tallies of different spacings" {
+  tallies = Summary.of([1, 11, 2, 12, 3], 2, [1, 2]).tallies
+  expect tallies[0].distance(tallies[1]) == 0.5
 }
 
 test "entropy and distance are from 0 to 1" (a: [Level], b: [Level], length: ShortLength) {

@@ -11,6 +11,13 @@ test "missing patterns become meaningful at exactly the number of groups that's 
   expect tally_of(ramp(154), 3).missing(one_in: 1_000_000) == :too_early(163)
 }
 
+test "each missing pattern is listed once, in order, from the group that makes it meaningful" {
+  length = each(2..=6)
+  readings = tally_of(ramp(0), length).groups_needed() + length - 1
+  expect tally_of(ramp(readings - 1), length).missing() == :too_early(1)
+  expect tally_of(ramp(readings), length).missing() == :meaningful(Pattern.all(length)[1..])
+}
+
 test "longer groups need more readings" {
   needed = [2, 3, 4, 5, 6, 7, 8, 9, 10].map(length => tally_of(ramp(0), length).groups_needed())
   expect needed == [28, 152, 941, 7_140, 60_480, 568_008, 5_870_592, 66_298_176, 838_252_800]
