@@ -45,7 +45,7 @@ A `Summary<T>` takes readings. `length` is from 2 to 10, and 3 to 6 is usual.
 | `new(length, spacings)`, `of(values, length, spacings)` | Starts a summary, empty or from a list |
 | `push(value)`, `extend(values)` | Adds the next readings. A NaN is a gap |
 | `push_gap()` | Marks missing readings |
-| `join(later)` | Adds the next chunk. Fails with `Mismatch` if its length or list of spacings differs |
+| `join(later)` | Adds the next chunk. Fails with `Mismatch` unless its tallies have the same length and spacings, in order |
 | `tallies`, `at_spacing(spacing)` | The `Tally` for each spacing |
 | `readings`, `gaps` | How many of each there were |
 
@@ -81,20 +81,36 @@ each unit of its widest spacing. On ten million floats, a reading took about 8 n
 length 3, 26 ns at length 7 and 200 ns at length 10.
 
 ## What's proved
-These are proved for readings of Int, F64 and Text, for calls that return.
-- After any pushes, gaps and joins, each count is the number of groups in the whole series that have
-  that pattern's index and no gap along them ([definition.stet](definition.stet)).
+These are proved for readings of Int, F64 and Text, at every length and spacing, for calls that
+return. The laws are in [proved.stet](proved.stet), and [groups.stet](groups.stet) says what they
+mean by a group and its ranks.
+- After any pushes, gaps and joins, a pattern's count is the number of groups in the whole series
+  that really have its ranks and have no gap along them. Groups with equal readings are left out,
+  unless you ask for them.
+- Each group is counted once, in `untied_groups()` or in `tied_groups()`, and `counts()` adds up to
+  match. `seen()` has just the patterns that a group without ties has had.
+- `Pattern.like` gives the pattern that has its example's ranks, `reversed()` reverses the ranks,
+  and `rises()` counts their upward steps.
 - Joined chunks give exactly the counts of one pass. A join fails only on a mismatch, and then
   changes nothing.
-- A strictly increasing transformation changes no count. Rounding that merges two values isn't one.
+- A strictly increasing transformation changes no count. That's proved within each type, and from
+  Int to F64, F64 to Text and Text to Int. Rounding that merges two values isn't one.
 - The counts of a series with a gap are just those of its two sides.
-- Patterns are called meaningful only once there are `groups_needed()` groups without ties, which is
-  at least five for each pattern. They're then exactly the patterns whose count is 0.
+- A pattern is reported as meaningfully missing exactly when there are `groups_needed()` groups
+  without ties, and none of them has it. That's at least five groups for each pattern, and enough to
+  meet the bound in [missing.stet](missing.stet) for your `one_in`. The proof stops at that bound:
+  that it limits the chance of a false alarm is argued there by hand.
+- `rise_balance()` is the real rises less the real falls, over all the steps, in the groups without
+  ties. Each of the `shares()` is its count over the total.
+- Groups with ties make no difference to shares, entropy or distance, unless you ask for them.
 
 These are only tested:
-- That a pattern's index stands for the right ranks, against a model that ranks groups by sorting.
-- The scores, against Bandt and Pompe's example, cases worked by hand and their symmetries.
-- That `groups_needed()` keeps the risk within `one_in`. [missing.stet](missing.stet) has the argument.
+- The values of `entropy()`, `entropy_bits()`, `distance()` and `time_asymmetry()`, and that the last
+  leaves out ties. They're compared at every length with a model that ranks groups by sorting, and
+  with Bandt and Pompe's example, cases worked by hand and their symmetries.
+- That noise raises a false alarm no more than once in 100 times, by trials at lengths 2 to 4.
+- That lists of patterns are in dictionary order with no repeats, and how a pattern prints.
 - Readings of other types.
 
-Indexes and overflow are checked at run time where they aren't proved.
+Indexes and overflow are checked at run time where they aren't proved. So is the length of what you
+pass to `count` or `distance`.

@@ -58,8 +58,8 @@ pub fn Tally.groups_needed(self, one_in: Odds = 100) -> Int {
   (ways_to_miss * bits * 7).ceil_div(10)
 }
 
-// Whether n * k * exp(-g / (n * k)) <= 1 / one_in, in whole numbers. Since exp(-0.7) < 1/2, every
-// 0.7 * n * k groups at least halve the left side.
+// A test in whole numbers that's enough for n * k * exp(-g / (n * k)) <= 1 / one_in. Since
+// exp(-0.7) < 1/2, every 0.7 * n * k groups at least halve the left side.
 pub spec fn meets_risk(groups: Int, length: Length, one_in: Int) -> Bool {
   ways_to_miss = length * factorial(length)
   halvings = groups * 10 / (7 * ways_to_miss)
