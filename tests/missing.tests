@@ -93,3 +93,13 @@ test "noise, with few ties or many, raises a false alarm at most once in 100 tim
 
   expect false_alarms <= 2
 }
+
+// If each question went through all 3,628,800 patterns, this would take twenty minutes.
+test "a monitor can ask after every reading, however many patterns there are" {
+  var summary = Summary.of(ramp(9), 10, [1])
+  needed = summary.tallies[0].groups_needed()
+  for groups in 1..=100_000 {
+    summary.push(9 + groups)
+    expect summary.tallies[0].missing() == :too_early(needed - groups)
+  }
+}
