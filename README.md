@@ -80,6 +80,10 @@ Each spacing takes `16 * length!` bytes, and a summary keeps up to `3 * (length 
 each unit of its widest spacing. On ten million floats, a reading took about 8 ns for each spacing at
 length 3, 26 ns at length 7 and 200 ns at length 10.
 
+It's cheap to call `count`, `untied_groups`, `tied_groups` or `groups_needed` after every reading,
+and so is `missing` unless it has patterns to list. A score, a list or a join goes through all the
+`length!` patterns, which takes from 5 ms to most of a second at length 10.
+
 ## What's proved
 These are proved for readings of Int, F64 and Text, at every length and spacing, for calls that
 return. The laws are in [proved.stet](proved.stet), and [groups.stet](groups.stet) says what they
@@ -103,6 +107,7 @@ mean by a group and its ranks.
 - `rise_balance()` is the real rises less the real falls, over all the steps, in the groups without
   ties. Each of the `shares()` is its count over the total.
 - Groups with ties make no difference to shares, entropy or distance, unless you ask for them.
+- The calls that are cheap after every reading take just a few steps, whatever the length.
 
 These are only tested:
 - The values of `entropy()`, `entropy_bits()`, `distance()` and `time_asymmetry()`, and that the last

@@ -35,11 +35,12 @@ pub fn Tally.missing(self, one_in: Odds = 100) -> Missing {
     }
   }
 
-  unseen = Pattern.all(@length).filter(pattern => @count(pattern) == 0)
-  if unseen.is_empty() { return :all_seen }
+  if @unseen_patterns == 0 { return :all_seen }
 
   shortfall = @groups_needed(one_in) - @untied_groups()
-  if shortfall > 0 { :too_early(shortfall) } else { :meaningful(unseen) }
+  if shortfall > 0 { return :too_early(shortfall) }
+
+  :meaningful(Pattern.all(@length).filter(pattern => @count(pattern) == 0))
 }
 
 // Returns how many groups without ties it takes for a missing pattern to be meaningful.

@@ -23,7 +23,13 @@ pub type Tally {
   pub readonly spacing: Spacing,
   untied: List<Size>,
   tied: List<Size>,
+  // These are kept up to date, so that a question doesn't have to go through every pattern.
+  untied_total: Size,
+  tied_total: Size,
+  unseen_patterns: Size,
 } where untied.size == pattern_count(length) and tied.size == untied.size
+  claim @untied_total == @untied.sum() and @tied_total == @tied.sum()
+  claim @unseen_patterns == @untied.count(count => count == 0)
 
 Tally is Equal
 
@@ -32,7 +38,15 @@ internal fn Tally.new(length: Length, spacing: Spacing) -> Tally {
   claim every shape: Shape { result.recorded(shape) == 0 }
 
   zeros = List.filled(pattern_count(length), Size(0))
-  Tally { length, spacing, untied: zeros, tied: zeros }
+  Tally {
+    length,
+    spacing,
+    untied: zeros,
+    tied: zeros,
+    untied_total: 0,
+    tied_total: 0,
+    unseen_patterns: zeros.size,
+  }
 }
 
 // The distance from a group's first reading to its last.
@@ -48,7 +62,14 @@ internal fn Tally.record<T: Ordered>(edit self, window: [T]) {
   }
 
   index = pattern_index(window, @length, @spacing)
-  if has_tie(window, @length, @spacing) { @tied[index] += 1 } else { @untied[index] += 1 }
+  if has_tie(window, @length, @spacing) {
+    @tied[index] += 1
+    @tied_total += 1
+  } else {
+    if @untied[index] == 0 { @unseen_patterns -= 1 }
+    @untied[index] += 1
+    @untied_total += 1
+  }
 }
 
 // Counts the groups of a run of readings that start before `cut` and end at it or after it.
@@ -85,6 +106,10 @@ internal fn Tally.add(edit self, other: Tally) {
     @untied[index] += other.untied[index]
     @tied[index] += other.tied[index]
   }
+
+  @untied_total += other.untied_total
+  @tied_total += other.tied_total
+  @unseen_patterns = @untied.count(count => count == 0)
 }
 
 // Returns the number of groups that had a pattern, which has to be of this tally's length.
@@ -127,14 +152,14 @@ pub fn Tally.seen(self) -> List<Pattern> {
 pub fn Tally.untied_groups(self) -> Int {
   claim cost.steps() <= few_steps
 
-  @untied.sum()
+  @untied_total
 }
 
 // The number of groups in which two readings are equal.
 pub fn Tally.tied_groups(self) -> Int {
   claim cost.steps() <= few_steps
 
-  @tied.sum()
+  @tied_total
 }
 
 // The number of groups that have been counted under a shape.
