@@ -63,6 +63,16 @@ test "one group of each pattern scores 1, and one of every other pattern scores 
   expect half.tallies[0].entropy() is some(less) and (less * bits - (bits - 1.0)).abs() <= 1e-9
 }
 
+test "rounding doesn't lift an even mix above the most bits that there can be" {
+  var summary = Summary<Int>.new(5, [1])
+  for pattern in Pattern.all(5) {
+    summary.extend(pattern.ranks())
+    summary.push_gap()
+  }
+
+  expect summary.tallies[0].entropy_bits() is some(bits) and bits <= F64(120).log2()
+}
+
 test "the smallest and largest readings are only compared" {
   ints = [Int.min_value(), Int.max_value(), Int.max_value() - 1, Int.min_value() + 1]
   floats = [-F64.max_value(), F64.infinity(), F64.max_value(), F64.from_bits(1)]
