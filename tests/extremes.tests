@@ -1,7 +1,7 @@
 import sim
 import tasks
-import updown { Mismatch, Pattern, Summary }
-import ./model { tally_of }
+import updown { Length, Mismatch, Pattern, Summary, Ties }
+import ./model { Level, factorial, tally_of }
 
 // Each doubling adds a copy of the whole series after a gap.
 fn doubled(values: [Int], times: Int) -> Summary<Int> {
@@ -63,14 +63,42 @@ test "one group of each pattern scores 1, and one of every other pattern scores 
   expect half.tallies[0].entropy() is some(less) and (less * bits - (bits - 1.0)).abs() <= 1e-9
 }
 
-test "rounding doesn't lift an even mix above the most bits that there can be" {
-  var summary = Summary<Int>.new(5, [1])
-  for pattern in Pattern.all(5) {
+// Has one group of each pattern.
+fn even_mix(length: Length) -> Summary<Int> {
+  var summary = Summary<Int>.new(length, [1])
+  for pattern in Pattern.all(length) {
     summary.extend(pattern.ranks())
     summary.push_gap()
   }
 
-  expect summary.tallies[0].entropy_bits() is some(bits) and bits <= F64(120).log2()
+  summary
+}
+
+test "rounding doesn't lift an even mix above the most bits that there can be" {
+  expect even_mix(5).tallies[0].entropy_bits() is some(bits) and bits <= F64(120).log2()
+}
+
+type Doublings = Int where 0 <= it <= 40
+
+// Rounding matters where a score is at an end of its range, or nearly so. That's where a few other
+// readings follow a great many of one pattern, or of all patterns equally.
+test "no score leaves its range" (doublings: Doublings, others: [Level]) {
+  length = each(2..=6)
+  ramp = Summary.of(List.filled_by(length, i => i), length, [1])
+  var summary = if each(true, false) { even_mix(length) } else { copy ramp }
+  for _ in 0..doublings { summary.join(copy summary) }
+  summary.extend(others.map(level => Int(level)))
+
+  tally = summary.tallies[0]
+  most_bits = F64(factorial(length)).log2()
+  for ties in Ties.all {
+    expect tally.entropy_bits(ties) is some(bits) and 0.0 <= bits <= most_bits
+    expect tally.entropy(ties) is some(entropy) and 0.0 <= entropy <= 1.0
+    expect tally.distance(ramp.tallies[0], ties) is some(distance) and 0.0 <= distance <= 1.0
+  }
+
+  expect tally.time_asymmetry() is some(asymmetry) and 0.0 <= asymmetry <= 1.0
+  expect tally.rise_balance() is some(balance) and -1.0 <= balance <= 1.0
 }
 
 test "the smallest and largest readings are only compared" {
