@@ -112,7 +112,8 @@ mean by a group and its ranks.
 These are only tested:
 - The values of `entropy()`, `entropy_bits()`, `distance()` and `time_asymmetry()`, and that the last
   leaves out ties. They're compared at every length with a model that ranks groups by sorting, and
-  with Bandt and Pompe's example, cases worked by hand and their symmetries.
+  with Bandt and Pompe's example, cases worked by hand and their symmetries. They're also tested to
+  stay within their ranges.
 - That noise raises a false alarm no more than once in 100 times, by trials at lengths 2 to 4.
 - That lists of patterns are in dictionary order with no repeats, and how a pattern prints.
 - Readings of other types.

@@ -5,15 +5,20 @@ part of tally
 // Returns the permutation entropy, from 0 if all groups have one pattern to 1 if every pattern is
 // equally common. It reads low until there are many more groups than patterns.
 pub fn Tally.entropy(self, ties: Ties = :left_out) -> F64? {
-  // Rounding can leave equal counts a hair above 1.
-  min(try @entropy_bits(ties) / F64(pattern_count(@length)).log2(), 1.0)
+  try @entropy_bits(ties) / most_bits(@length)
 }
 
 // Returns the permutation entropy in bits, from 0 to log2(length!).
 pub fn Tally.entropy_bits(self, ties: Ties = :left_out) -> F64? {
   shares = try @shares(ties)
-  shares.sum(share => if share > 0.0 { share * (1.0 / share).log2() } else { 0.0 })
+  bits = shares.sum(share => if share > 0.0 { share * (1.0 / share).log2() } else { 0.0 })
+
+  // Rounding can leave equal counts a hair above the most.
+  min(bits, most_bits(@length))
 }
+
+// The entropy when every pattern is equally common.
+fn most_bits(length: Length) -> F64 { F64(pattern_count(length)).log2() }
 
 // Says how far apart two mixes of patterns of one length are, from 0 if each pattern has the same
 // share of both to 1 if they have none in common. This is the total variation distance.
