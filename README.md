@@ -106,14 +106,14 @@ mean by a group and its ranks.
   that it limits the chance of a false alarm is argued there by hand.
 - `rise_balance()` is the real rises less the real falls, over all the steps, in the groups without
   ties. Each of the `shares()` is its count over the total.
-- Groups with ties make no difference to shares, entropy or distance, unless you ask for them.
+- Groups with ties make no difference to time asymmetry, nor to shares, entropy or distance unless
+  you ask for them.
 - The calls that are cheap after every reading take just a few steps, whatever the length.
 
 These are only tested:
-- The values of `entropy()`, `entropy_bits()`, `distance()` and `time_asymmetry()`, and that the last
-  leaves out ties. They're compared at every length with a model that ranks groups by sorting, and
-  with Bandt and Pompe's example, cases worked by hand and their symmetries. They're also tested to
-  stay within their ranges.
+- The values of `entropy()`, `entropy_bits()`, `distance()` and `time_asymmetry()`, and that they stay
+  within their ranges. They're compared at every length with a model that ranks groups by sorting,
+  and with Bandt and Pompe's example, cases worked by hand and their symmetries.
 - That noise raises a false alarm no more than once in 100 times, by trials at lengths 2 to 4.
 - That lists of patterns are in dictionary order with no repeats, and how a pattern prints.
 - Readings of other types.

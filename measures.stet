@@ -32,9 +32,18 @@ pub fn Tally.distance(self, other: Tally, ties: Ties = :left_out) -> F64? {
 // common as its reverse, and 1 if no pattern's reverse ever occurs. Chance alone makes it read high
 // until there are many more groups than patterns. Groups with ties are left out.
 pub fn Tally.time_asymmetry(self) -> F64? {
-  var backward = List.filled(pattern_count(@length), 0)
-  for pattern in @seen() { backward[pattern.reversed().index] = @count(pattern) }
-  distance_between(@counts(), backward)
+  counts = @counts()
+  distance_between(counts, played_backward(counts, @length))
+}
+
+// Returns the counts that the same groups have when time runs backward.
+fn played_backward(counts: [Int], length: Length) -> List<Int> {
+  var backward = List.filled(counts.size, 0)
+  for index, count in counts {
+    if count > 0 { backward[Pattern { length, index }.reversed().index] = count }
+  }
+
+  backward
 }
 
 // Returns the share of the steps within groups that rise, less the share that fall, from -1 to 1.

@@ -113,6 +113,7 @@ pub proof fn ties_are_ignored(a: Tally, b: Tally, other: Tally) {
   claim identical(a.entropy_bits(), b.entropy_bits()) and identical(a.entropy(), b.entropy())
   claim identical(a.distance(other), b.distance(other))
   claim identical(other.distance(a), other.distance(b))
+  claim identical(a.time_asymmetry(), b.time_asymmetry())
 }
 
 // Joined chunks give exactly the counts of one pass.
