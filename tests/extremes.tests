@@ -24,6 +24,18 @@ test "the scores are the same with nearly as many readings as a summary can coun
     and "{patterns}" == "[021, 201, 210]"
 }
 
+test "two million readings have their known counts, in one pass or in chunks" {
+  // A spacing of 4,001 is one more than a whole number of cycles, so it sees the same shapes as 1.
+  sawtooth = List.filled_by(2_000_002, i => i % 4)
+  one_pass = Summary.of(sawtooth, 3, [1, 4_001])
+  expect one_pass.tallies[0].counts() == [1_000_000, 0, 0, 500_000, 500_000, 0]
+  expect one_pass.tallies[1].counts() == [996_000, 0, 0, 498_000, 498_000, 0]
+
+  var joined = Summary<Int>.new(3, [1, 4_001])
+  for chunk in sawtooth.chunks(70_001) { joined.join(Summary.of(chunk, 3, [1, 4_001])) }
+  expect joined.tallies == one_pass.tallies
+}
+
 test "a pattern that's one in a billion still counts" {
   var summary = doubled([1, 2, 3], 30)
   summary.extend([3, 2, 1])
