@@ -3,7 +3,8 @@
 A Stet package that counts the rank patterns of a few consecutive readings, such as low, high,
 middle. A signal can change character without changing its average or its size, and these counts
 show it. They give its permutation entropy, the patterns that never occur, and the differences
-between rising and falling. Readings are only compared, so they can be of any ordered type.
+between rising and falling. Readings are only compared, so they can be of any type that has `<` and
+owns its data. Pass a Str as a Text, and a variant's case as `Int(case)`.
 
 Add it to a program with `stet add PATH_TO_THIS_FOLDER local/updown`.
 
@@ -68,8 +69,13 @@ A `Pattern` prints as its ranks, so low, high, middle is `021`. It has `ranks()`
 
 ## Before you trust a score
 - **Groups with equal readings are left out,** so look at `tied_groups()` if your readings are
-  coarse. Most other packages rank the earlier reading lower. For their numbers, pass
+  coarse. What's left can mislead. A sensor that sticks keeps the entropy that it had, and a slow
+  climb with a quick drop can have a `rise_balance()` of -1. Length 2 leaves out only the flat
+  steps.
+- **Most other packages rank the earlier of two equal readings lower.** For their numbers, pass
   `ties: :earlier_is_lower` to `count`, `counts`, `shares`, `distance` or either entropy.
+- **A gap drops every group that reaches across it,** even one that has all its own readings. So
+  scattered gaps can leave a wide spacing with few groups, or none.
 - **A join believes that its chunks are adjacent.** If they aren't, call `push_gap()` first.
 - **Short series mislead.** Until there are many more groups than the `length!` patterns, entropy
   reads low, and asymmetry and distance read high.
@@ -111,9 +117,9 @@ mean by a group and its ranks.
 - The calls that are cheap after every reading take just a few steps, whatever the length.
 
 These are only tested:
-- The values of `entropy()`, `entropy_bits()`, `distance()` and `time_asymmetry()`, and that they stay
-  within their ranges. They're compared at every length with a model that ranks groups by sorting,
-  and with Bandt and Pompe's example, cases worked by hand and their symmetries.
+- The values of `entropy()`, `entropy_bits()`, `distance()` and `time_asymmetry()`, and that they
+  stay within their ranges. They're compared at every length with a model that ranks groups by
+  sorting, and with Bandt and Pompe's example, cases worked by hand and their symmetries.
 - That noise raises a false alarm no more than once in 100 times, by trials at lengths 2 to 4.
 - That lists of patterns are in dictionary order with no repeats, and how a pattern prints.
 - Readings of other types.

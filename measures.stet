@@ -47,7 +47,8 @@ fn played_backward(counts: [Int], length: Length) -> List<Int> {
 }
 
 // Returns the share of the steps within groups that rise, less the share that fall, from -1 to 1.
-// It's positive for a series that climbs slowly and drops quickly. Groups with ties are left out.
+// It's positive for a series that climbs slowly and drops quickly. But groups with ties are left
+// out, so if the climb is too slow to change each reading, only the drop may be counted.
 pub fn Tally.rise_balance(self) -> F64? {
   claim is_balance(result, @untied_rises(), @untied.sum() * (@length - 1))
 

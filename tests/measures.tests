@@ -36,6 +36,19 @@ test "ties are scored only when the caller asks" {
   expect slope.distance(stairs, :earlier_is_lower) == 0.5
 }
 
+// The README warns of these.
+test "with ties left out, only the steep or lively part of a signal is scored" {
+  tooth = List.filled_by(24, i => i / 2) + [8, 5, 2]
+  coarse = List.filled(100, tooth).flat_map(values => values)
+  expect tally_of(coarse, 3).rise_balance() == -1.0
+  expect tally_of(coarse, 2).rise_balance()?.to_fixed(2) == "0.47"
+
+  var rng = random.new(1)
+  stuck = tally_of(List.filled_by(1000, _ => rng.float()) + List.filled(100_000, 0.5), 3)
+  expect stuck.entropy()?.to_fixed(1) == "1.0"
+  expect stuck.entropy(:earlier_is_lower)?.to_fixed(1) == "0.0"
+}
+
 test "distance compares shares, whatever the sizes of the series" {
   ramp = tally_of([1, 2, 3], 2)
   expect ramp.distance(tally_of([5, 6, 7, 8, 9], 2)) == 0.0
