@@ -114,7 +114,6 @@ mean by a group and its ranks.
   ties. Each of the `shares()` is its count over the total.
 - Groups with ties make no difference to time asymmetry, nor to shares, entropy or distance unless
   you ask for them.
-- The calls that are cheap after every reading take just a few steps, whatever the length.
 
 These are only tested:
 - The values of `entropy()`, `entropy_bits()`, `distance()` and `time_asymmetry()`, and that they
@@ -123,6 +122,7 @@ These are only tested:
 - That noise raises a false alarm no more than once in 100 times, by trials at lengths 2 to 4.
 - That lists of patterns are in dictionary order with no repeats, and how a pattern prints.
 - Readings of other types.
+- Which calls are cheap after every reading.
 
 Indexes and overflow are checked at run time where they aren't proved. So is the length of what you
 pass to `count` or `distance`.

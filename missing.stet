@@ -21,9 +21,6 @@ pub fn Tally.missing(self, one_in: Odds = 100) -> Missing {
   claim if result is :meaningful(_) { @untied.sum() >= 5 * factorial(@length) }
   claim if result is :meaningful(_) { meets_risk(@untied.sum(), @length, one_in) }
 
-  // Only an answer that lists patterns may have to go through them.
-  claim if result is not :meaningful(_) { cost.steps() <= few_steps }
-
   claim (result is :all_seen) == every count in @untied { count > 0 }
   claim if result is :too_early(more) {
     more > 0 and @untied.sum() + more == @groups_needed(one_in)
@@ -50,7 +47,6 @@ pub fn Tally.missing(self, one_in: Odds = 100) -> Missing {
 // groups of any set miss any pattern is at most n * k * exp(-g / (n * k)). That's within the risk
 // once g >= n * k * ln(n * k * one_in).
 pub fn Tally.groups_needed(self, one_in: Odds = 100) -> Int {
-  claim cost.steps() <= few_steps
   claim meets_risk(result, @length, one_in)
 
   // It doesn't wait much longer than it has to.

@@ -2,7 +2,6 @@
 
 part measures, missing, proofs/tally
 
-import cost
 import ./definition { Shape, factorial, occurrences, occurrences_across, occurrences_cut, unbroken }
 import ./groups {
   counts_add_up, groups_of, index_in_range, index_of, is_tied, rises_add_up, rises_in,
@@ -12,9 +11,6 @@ import ./pattern { Length, Pattern, Spacing, has_tie, pattern_count, pattern_ind
 // What to make of a group in which two readings are equal. `earlier_is_lower` is the rule of Bandt
 // and Pompe and of most other packages, under which a flat signal is always rising.
 pub type Ties = left_out | earlier_is_lower
-
-// The most work for a question that a monitor may ask after every reading, whatever the length.
-const few_steps = 10
 
 // Each list has a count for every pattern, by its index. A group with a tie is counted in `tied`,
 // under the pattern that it has if the earlier of two equal readings is the lower.
@@ -115,7 +111,6 @@ internal fn Tally.add(edit self, other: Tally) {
 // Returns the number of groups that had a pattern, which has to be of this tally's length.
 pub fn Tally.count(self, pattern: Pattern, ties: Ties = :left_out) -> Int {
   require pattern.length == @length
-  claim cost.steps() <= few_steps
   claim result
     == @recorded(Shape { index: pattern.index, has_tie: false })
       + if ties is :earlier_is_lower {
@@ -149,18 +144,10 @@ pub fn Tally.seen(self) -> List<Pattern> {
 }
 
 // The number of groups whose readings all differ.
-pub fn Tally.untied_groups(self) -> Int {
-  claim cost.steps() <= few_steps
-
-  @untied_total
-}
+pub fn Tally.untied_groups(self) -> Int { @untied_total }
 
 // The number of groups in which two readings are equal.
-pub fn Tally.tied_groups(self) -> Int {
-  claim cost.steps() <= few_steps
-
-  @tied_total
-}
+pub fn Tally.tied_groups(self) -> Int { @tied_total }
 
 // The number of groups that have been counted under a shape.
 internal spec fn Tally.recorded(self, shape: Shape) -> Int {

@@ -1,7 +1,7 @@
 import sim
 import tasks
-import updown { Length, Mismatch, Pattern, Summary, Ties }
-import ./model { Level, factorial, tally_of }
+import updown { Mismatch, Pattern, Summary, Ties }
+import ./model { Level, even_mix, factorial, tally_of }
 
 // Each doubling adds a copy of the whole series after a gap.
 fn doubled(values: [Int], times: Int) -> Summary<Int> {
@@ -73,17 +73,6 @@ test "one group of each pattern scores 1, and one of every other pattern scores 
   expect all.tallies[0].missing() == :all_seen
   expect all.tallies[0].entropy() is some(even) and 1.0 - 1e-12 <= even <= 1.0
   expect half.tallies[0].entropy() is some(less) and (less * bits - (bits - 1.0)).abs() <= 1e-9
-}
-
-// Has one group of each pattern.
-fn even_mix(length: Length) -> Summary<Int> {
-  var summary = Summary<Int>.new(length, [1])
-  for pattern in Pattern.all(length) {
-    summary.extend(pattern.ranks())
-    summary.push_gap()
-  }
-
-  summary
 }
 
 test "rounding doesn't lift an even mix above the most bits that there can be" {

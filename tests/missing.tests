@@ -1,6 +1,6 @@
 import random
 import updown { Length, Odds, Pattern, Summary }
-import ./model { ShortLength, factorial, tally_of }
+import ./model { ShortLength, even_mix, factorial, tally_of }
 
 fn ramp(size: Size) -> List<Int> { List.filled_by(size, i => i) }
 
@@ -94,12 +94,24 @@ test "noise, with few ties or many, raises a false alarm at most once in 100 tim
   expect false_alarms <= 2
 }
 
-// If each question went through all 3,628,800 patterns, this would take twenty minutes.
+// These two run out of time if any of their questions goes through all the patterns.
 test "a monitor can ask after every reading, however many patterns there are" {
   var summary = Summary.of(ramp(9), 10, [1])
   needed = summary.tallies[0].groups_needed()
+  rising = Pattern { length: 10, index: 0 }
   for groups in 1..=100_000 {
     summary.push(9 + groups)
-    expect summary.tallies[0].missing() == :too_early(needed - groups)
+    tally = summary.tallies[0]
+    expect tally.missing() == :too_early(needed - groups) and tally.groups_needed() == needed
+    expect tally.count(rising) == groups
+    expect tally.untied_groups() == groups and tally.tied_groups() == 0
+  }
+}
+
+test "a monitor can keep asking once every pattern has occurred" {
+  var summary = even_mix(8)
+  for reading in 0..2_000_000 {
+    summary.push(reading)
+    expect summary.tallies[0].missing() == :all_seen
   }
 }

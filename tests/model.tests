@@ -26,6 +26,17 @@ pub fn tally_of<T: Ordered + Copy + Owned>(values: [T], length: Length) -> Tally
   Summary.of(values, length, [1]).tallies[0]
 }
 
+// Has one group of each pattern.
+pub fn even_mix(length: Length) -> Summary<Int> {
+  var summary = Summary<Int>.new(length, [1])
+  for pattern in Pattern.all(length) {
+    summary.extend(pattern.ranks())
+    summary.push_gap()
+  }
+
+  summary
+}
+
 // Checks every count of a summary of some readings.
 pub fn expect_counts(summary: Summary<Int>, readings: [Int?]) {
   expect summary.gaps == readings.count(reading => reading is none)
