@@ -50,3 +50,8 @@ pub spec fn count_ranked<T: Ordered + Exact>(groups: [[T?]], ranks: [Int], with_
 pub spec fn rises_in<T: Ordered + Exact>(group: [T?]) -> Int {
   range_list(1, group.size).count(i => is_below(group, i - 1, i))
 }
+
+// The number that go down. A step between equal readings is neither.
+pub spec fn falls_in<T: Ordered + Exact>(group: [T?]) -> Int {
+  range_list(1, group.size).count(i => is_below(group, i, i - 1))
+}

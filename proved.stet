@@ -4,7 +4,7 @@
 import ./definition {
   Shape, are_ordered_alike, as_reading, occurrences, occurrences_alike, occurrences_gap,
 }
-import ./groups { count_ranked, groups_of, is_tied, occurrences_have_ranks, rises_in }
+import ./groups { count_ranked, falls_in, groups_of, is_tied, occurrences_have_ranks, rises_in }
 import ./tally { is_balance, meets_risk, rises_are_of_groups, totals_are_groups }
 
 // Without this import, updown.stet is also proved as a program of its own. That one never makes a
@@ -87,8 +87,8 @@ fn missing_patterns_need_evidence<T: Ordered + Copy + Owned>(
   )
 }
 
-// The balance is that of the real steps in the groups without ties, so equal readings never pass
-// for a rise or a fall.
+// The balance is that of the real steps in all the groups, tied or not, and a flat step never
+// passes for a rise or a fall.
 fn balance_is_of_real_steps<T: Ordered + Copy + Owned>(
   summary: Summary<T>,
   at: Size,
@@ -99,11 +99,11 @@ fn balance_is_of_real_steps<T: Ordered + Copy + Owned>(
   tally = summary.tallies[at]
   balance = tally.rise_balance()
   spec groups = groups_of(summary.series.items, tally.length, tally.spacing)
-  spec rises = groups.sum(group => if is_tied(group) { 0 } else { rises_in(group) })
-  spec steps = groups.count(group => not is_tied(group)) * (tally.length - 1)
+  spec rises = groups.sum(group => rises_in(group))
+  spec falls = groups.sum(group => falls_in(group))
   proof totals_are_groups(tally, summary.series.items)
   proof rises_are_of_groups(tally, summary.series.items)
-  proof_only(is_balance(balance, rises, steps))
+  proof_only(is_balance(balance, rises, rises + falls))
 }
 
 // Unless the caller asks for them, groups with ties have no say in these scores.

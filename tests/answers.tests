@@ -4,7 +4,8 @@
 import random
 import updown { Length, Pattern, Spacing, Tally, Ties }
 import ./model {
-  Counts, Level, ShortLength, ShortSpacing, factorial, model_counts, summarize, with_gaps,
+  Counts, Level, ShortLength, ShortSpacing, factorial, model_balance, model_counts, summarize,
+  with_gaps,
 }
 
 test "a tally's answers match the model" (
@@ -45,7 +46,7 @@ fn expect_answers(readings: [Int?], others: [Int?], length: Length, spacing: Spa
   expect tally.untied_groups() == total(untied)
   expect tally.tied_groups() == total(all) - total(untied)
   expect tally.seen().map(pattern => pattern.ranks()) == untied.keys().sorted()
-  expect_close(tally.rise_balance(), rise_balance(untied))
+  expect tally.rise_balance() == model_balance(readings, length, spacing)
 
   backward = model_counts(readings.reversed(), length, spacing, :left_out)
   expect_close(tally.time_asymmetry(), distance(untied, backward))
@@ -91,16 +92,4 @@ fn distance(a: Counts, b: Counts) -> F64? {
   if a.is_empty() or b.is_empty() { return none }
   in_either = Set.of(a.keys() + b.keys()).keys()
   in_either.sum(ranks => (share_of(a, ranks) - share_of(b, ranks)).abs()) / 2.0
-}
-
-fn rise_balance(counts: Counts) -> F64? {
-  var balance = 0, steps = 0
-  for ranks, count in counts {
-    for i in 1..ranks.size {
-      balance += count * (ranks[i] - ranks[i - 1]).sign()
-      steps += count
-    }
-  }
-
-  if steps == 0 { none } else { F64(balance) / F64(steps) }
 }

@@ -37,11 +37,12 @@ pub fn even_mix(length: Length) -> Summary<Int> {
   summary
 }
 
-// Checks every count of a summary of some readings.
+// Checks every count of a summary of some readings, and the balance of its steps.
 pub fn expect_counts(summary: Summary<Int>, readings: [Int?]) {
   expect summary.gaps == readings.count(reading => reading is none)
   expect summary.readings + summary.gaps == readings.size
   for tally in summary.tallies {
+    expect tally.rise_balance() == model_balance(readings, tally.length, tally.spacing)
     for ties in Ties.all {
       expected = model_counts(readings, tally.length, tally.spacing, ties)
       expect tally.counts(ties)
@@ -55,17 +56,37 @@ pub type Counts = Map<List<Int>, Int>
 
 pub fn model_counts(readings: [Int?], length: Int, spacing: Int, ties: Ties) -> Counts {
   var counts = Counts()
-  for run in readings.split_where(reading => reading is none) {
-    values = run.filter_map(reading => reading)
-    for start in 0..values.size - (length - 1) * spacing {
-      group = List.filled_by(length, i => values[start + i * spacing])
-      if ties is :earlier_is_lower or Set.of(group).size == length {
-        counts.increment(ranks_by_sorting(group))
-      }
+  for group in model_groups(readings, length, spacing) {
+    if ties is :earlier_is_lower or Set.of(group).size == length {
+      counts.increment(ranks_by_sorting(group))
     }
   }
 
   counts
+}
+
+pub fn model_balance(readings: [Int?], length: Int, spacing: Int) -> F64? {
+  var rises = 0, falls = 0
+  for group in model_groups(readings, length, spacing) {
+    for i in 1..length {
+      if group[i] > group[i - 1] { rises += 1 }
+      if group[i] < group[i - 1] { falls += 1 }
+    }
+  }
+
+  if rises + falls == 0 { none } else { F64(rises - falls) / F64(rises + falls) }
+}
+
+fn model_groups(readings: [Int?], length: Int, spacing: Int) -> List<List<Int>> {
+  var groups = List<List<Int>>()
+  for run in readings.split_where(reading => reading is none) {
+    values = run.filter_map(reading => reading)
+    for start in 0..values.size - (length - 1) * spacing {
+      groups.push(List.filled_by(length, i => values[start + i * spacing]))
+    }
+  }
+
+  groups
 }
 
 fn ranks_by_sorting(group: [Int]) -> List<Int> {
