@@ -5,9 +5,8 @@
   counted apart and left out of the measures, since the usual rule, that the earlier reading is the
   lower, makes a flat signal look as if it rose. A caller can still ask for that rule. By default,
   scores describe only what's left, with no warning beyond `tied_groups()`. A sensor that's stuck
-  for 99% of its readings can have an entropy of 1.0, and a coarse sawtooth that climbs slowly can
-  have a rise balance of -1 at length 3. Should a score be withheld when most groups are tied, or a
-  tied group be shared among the patterns that it could have had?
+  for 99% of its readings can have an entropy of 1.0. Should a score be withheld when most groups
+  are tied, or a tied group be shared among the patterns that it could have had?
 - **How many readings are "enough"?** We take it to mean that pure noise would be called meaningful
   at most once in 100 times, or at a rate that the caller chooses. The bound that's used allows for
   overlapping groups, ties and gaps, so it waits several times longer than clean data strictly needs.
@@ -26,11 +25,14 @@
 4. No pattern is made of readings from both sides of a gap.
 5. I'm not told that a missing pattern means something until I have enough readings to expect it.
 6. Equal readings never pass for a rise or a fall, unless I ask for that.
+7. The rise balance is that of the real steps in all my groups, however I cut and join them, and a
+   flat step never passes for a rise or a fall.
 
 ## Other rules
 - Gaps in a row each add one to `gaps`, as do gaps at either end.
 - An infinity is an ordinary reading, and 0.0 ties with -0.0.
 - A tie is any two equal readings in a group, even if they aren't neighbors.
+- A step goes from one of a group's readings to its next, and counts once for each group that it's in.
 - The list of spacings may be empty or have repeats. It gets one tally for each entry.
 - Two summaries with no spacings can be joined even if their lengths differ, since they have no counts.
 - A summary counts up to 2^56 readings, and panics beyond that.

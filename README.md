@@ -59,7 +59,7 @@ A `Tally` has the counts at one spacing. Its scores are `none` until it has a gr
 | `untied_groups()`, `tied_groups()` | How many groups had no equal readings, and how many had some |
 | `entropy()`, `entropy_bits()` | Permutation entropy, from 0 (orderly) to 1 (random), or in bits |
 | `time_asymmetry()` | From 0 (the same patterns when played backward) to 1 (none the same) |
-| `rise_balance()` | From -1 (every step falls) to 1 (every step rises) |
+| `rise_balance()` | From -1 (every step that moves falls) to 1 (every one rises), in all groups, tied or not |
 | `distance(other)` | From 0 (the same mix of patterns as another tally) to 1 (none in common) |
 | `missing(one_in: 100)` | The patterns that never occur, once noise would be that unlikely to lack any |
 | `groups_needed(one_in: 100)` | When that is: 152 groups at length 3, 941 at 4, 7,140 at 5, 60,480 at 6 |
@@ -68,10 +68,9 @@ A `Pattern` prints as its ranks, so low, high, middle is `021`. It has `ranks()`
 `reversed()`. Passing `count` or `distance` something of another length panics.
 
 ## Before you trust a score
-- **Groups with equal readings are left out,** so look at `tied_groups()` if your readings are
-  coarse. What's left can mislead. A sensor that sticks keeps the entropy that it had, and a slow
-  climb with a quick drop can have a `rise_balance()` of -1. Length 2 leaves out only the flat
-  steps.
+- **Groups with equal readings are left out,** except from the rise balance, so look at
+  `tied_groups()` if your readings are coarse. What's left can mislead. A sensor that sticks keeps
+  the entropy that it had.
 - **Most other packages rank the earlier of two equal readings lower.** For their numbers, pass
   `ties: :earlier_is_lower` to `count`, `counts`, `shares`, `distance` or either entropy.
 - **A gap drops every group that reaches across it,** even one that has all its own readings. So
@@ -110,8 +109,10 @@ mean by a group and its ranks.
   without ties, and none of them has it. That's at least five groups for each pattern, and enough to
   meet the bound in [missing.stet](missing.stet) for your `one_in`. The proof stops at that bound:
   that it limits the chance of a false alarm is argued there by hand.
-- `rise_balance()` is the real rises less the real falls, over all the steps, in the groups without
-  ties. Each of the `shares()` is its count over the total.
+- `rise_balance()` is the real rises less the real falls, over their sum, in all the groups, after
+  any pushes, gaps and joins. A flat step is neither, and the balance is `none` just when no step
+  rises or falls.
+- Each of the `shares()` is its count over the total.
 - Groups with ties make no difference to time asymmetry, nor to shares, entropy or distance unless
   you ask for them.
 

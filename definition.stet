@@ -4,35 +4,45 @@ part proofs/definition
 
 import ./pattern { Length, Spacing }
 
-// All that a tally records of a group.
+// The pattern that a group is counted under, and whether it has a tie.
 pub data Shape { index: Int, has_tie: Bool }
 
-// The number of groups in a series that have a shape.
+// All that a tally counts: the groups of each shape, and their steps between equal readings.
+pub type Feature = shape(Shape) | flat_step
+
+// The number of times that a feature occurs in the groups of a series.
 pub spec fn occurrences<T: Ordered + Exact>(
   series: [T?],
   length: Length,
   spacing: Spacing,
-  shape: Shape,
+  feature: Feature,
 ) -> Int {
-  claim 0 <= result <= max(series.size - (length - 1) * spacing, 0)
+  claim result >= 0
+  claim if series.size <= (length - 1) * spacing { result == 0 }
 
   if series.size == 0 { return 0 }
-  occurrences(series[..series.size - 1], length, spacing, shape)
-    + Int(ends_with_shape(series, length, spacing, shape))
+  occurrences(series[..series.size - 1], length, spacing, feature)
+    + occurrences_at_end(series, length, spacing, feature)
 }
 
-// Whether a series ends with a group that has a shape, and has no gap anywhere along it.
-pub spec fn ends_with_shape<T: Ordered + Exact>(
+// The number of times that it occurs in the group that ends a series, if that has no gap along it.
+pub spec fn occurrences_at_end<T: Ordered + Exact>(
   series: [T?],
   length: Length,
   spacing: Spacing,
-  shape: Shape,
-) -> Bool {
+  feature: Feature,
+) -> Int {
   start = series.size - 1 - (length - 1) * spacing
-  start >= 0
-    and (every at in start..series.size { series[at] is not none })
-    and shape.index == lehmer_code(series[start..], length, spacing, length)
-    and shape.has_tie == any_equal(series[start..], length, spacing)
+  if start < 0 or any at in start..series.size { series[at] is none } { return 0 }
+
+  window = series[start..]
+  match feature {
+    :shape(shape) => Int(
+      shape.index == lehmer_code(window, length, spacing, length)
+        and shape.has_tie == any_equal(window, length, spacing)
+    )
+    :flat_step => equal_neighbors(window, length, spacing)
+  }
 }
 
 // The value of the first `digits` digits of the Lehmer code of the group that starts a window.
@@ -52,6 +62,10 @@ pub spec fn any_equal<T: Ordered + Exact>(window: [T?], length: Int, spacing: In
   any i in 0..length {
     any j in i + 1..length { is_equal(window, j * spacing, i * spacing) }
   }
+}
+
+pub spec fn equal_neighbors<T: Ordered + Exact>(window: [T?], length: Int, spacing: Int) -> Int {
+  range_list(1, length).count(i => is_equal(window, i * spacing, (i - 1) * spacing))
 }
 
 pub spec fn is_below<T: Ordered + Exact>(series: [T?], i: Int, j: Int) -> Bool {
@@ -80,19 +94,19 @@ pub spec fn factorial(n: Int) -> Int {
 // A run of readings, as a series with no gaps.
 pub spec fn unbroken<T: Exact>(run: [T]) -> [T?] { run.map(value => some(value)) }
 
-// The number of groups in a run that have a shape, and have readings on both sides of a cut.
+// The occurrences of a feature in those groups of a run that have readings on both sides of a cut.
 pub spec fn occurrences_across<T: Ordered + Exact>(
   run: [T],
   cut: Int,
   length: Length,
   spacing: Spacing,
-  shape: Shape,
+  feature: Feature,
 ) -> Int {
   require 0 <= cut <= run.size
 
-  occurrences(unbroken(run), length, spacing, shape)
-    - occurrences(unbroken(run[..cut]), length, spacing, shape)
-    - occurrences(unbroken(run[cut..]), length, spacing, shape)
+  occurrences(unbroken(run), length, spacing, feature)
+    - occurrences(unbroken(run[..cut]), length, spacing, feature)
+    - occurrences(unbroken(run[cut..]), length, spacing, feature)
 }
 
 // What a value adds to a series. A NaN is a gap.

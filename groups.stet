@@ -4,8 +4,8 @@
 part proofs/groups, proofs/ranks
 
 import ./definition {
-  Shape, any_equal, ends_with_shape, factorial, is_below, is_equal, lehmer_code, occurrences,
-  unbroken,
+  Feature, Shape, any_equal, equal_neighbors, factorial, is_below, is_equal, lehmer_code,
+  occurrences, occurrences_at_end, unbroken,
 }
 import ./pattern { Length, Pattern, Spacing, pattern_count }
 

@@ -47,25 +47,37 @@ fn played_backward(counts: [Int], length: Length) -> List<Int> {
 }
 
 // Returns the share of the steps within groups that rise, less the share that fall, from -1 to 1.
-// It's positive for a series that climbs slowly and drops quickly. But groups with ties are left
-// out, so if the climb is too slow to change each reading, only the drop may be counted.
+// It's positive for a series that climbs slowly and drops quickly. The steps of tied groups count
+// too, except for the flat ones. It's none if no step rises or falls.
 pub fn Tally.rise_balance(self) -> F64? {
-  claim is_balance(result, @untied_rises(), @untied.sum() * (@length - 1))
+  claim is_balance(
+    result,
+    pattern_rises(@untied, @length) + pattern_rises(@tied, @length) - @flat_steps,
+    (@untied.sum() + @tied.sum()) * (@length - 1) - @flat_steps,
+  )
 
-  steps = @untied_groups() * (@length - 1)
-  if steps == 0 { return none }
+  moves = (@untied_groups() + @tied_groups()) * (@length - 1) - @flat_steps
+  if moves == 0 { return none }
 
-  rises = @seen().sum(pattern => pattern.rises() * @count(pattern))
-  prove rises == @untied_rises() by {
-    filter_sum(
-      Pattern.all(@length),
-      pattern => @count(pattern) > 0,
-      pattern => pattern.rises() * @count(pattern),
-    )
+  // A tied group's pattern shows each of its flat steps as a rise.
+  rises = count_rises(@untied, @length) + count_rises(@tied, @length) - @flat_steps
+  falls = moves - rises
+  F64(rises - falls) / F64(moves)
+}
+
+// Returns the rises of every pattern, as many times over as it was counted.
+fn count_rises(counts: [Size], length: Length) -> Int {
+  require counts.size == pattern_count(length)
+  claim result == pattern_rises(counts, length)
+
+  var rises = 0
+  for index, count in counts {
+    invariant rises == pattern_rises(counts[..index], length)
+
+    if count > 0 { rises += Pattern { length, index }.rises() * count }
   }
 
-  falls = steps - rises
-  F64(rises - falls) / F64(steps)
+  rises
 }
 
 // Returns the fraction of the groups that had each pattern, in the order of `Pattern.all`.
@@ -98,15 +110,6 @@ fn distance_between(ours: [Int], theirs: [Int]) -> F64? {
   }
 
   F64(excess) / F64(our_total * their_total)
-}
-
-// The number of rising steps in all the groups without ties.
-pub spec fn Tally.untied_rises(self) -> Int {
-  range_list(0, @untied.size).sum(index => if 0 <= index < @untied.size {
-    Pattern { length: @length, index }.rises() * @untied[index]
-  } else {
-    0
-  })
 }
 
 // Whether a score is the share of some steps that rise, less the share that don't.

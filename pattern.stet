@@ -1,6 +1,8 @@
 // The order of a small group of readings, such as low, high, middle.
 
-import ./definition { any_equal, factorial, is_below, is_equal, lehmer_code, unbroken }
+import ./definition {
+  any_equal, equal_neighbors, factorial, is_below, is_equal, lehmer_code, unbroken,
+}
 import ./groups {
   index_of, index_stands_for_ranks, is_rankable, is_tied, ranks_of, ranks_rank_themselves,
   take_rank,
@@ -148,4 +150,17 @@ pub fn has_tie<T: Ordered>(window: [T], length: Length, spacing: Spacing) -> Boo
   }
 
   false
+}
+
+// Returns how many steps of the group that starts a window are between equal readings.
+pub fn count_flat_steps<T: Ordered>(window: [T], length: Length, spacing: Spacing) -> Int {
+  require (length - 1) * spacing < window.size
+  claim result == equal_neighbors(unbroken(window), length, spacing)
+
+  var flat = 0
+  for i in 1..length {
+    flat += Int(window[i * spacing] == window[(i - 1) * spacing])
+  }
+
+  flat
 }

@@ -2,10 +2,10 @@
 // the law held. This file is only here for its proofs, and the package's users can't import it.
 
 import ./definition {
-  Shape, are_ordered_alike, as_reading, occurrences, occurrences_alike, occurrences_gap,
+  Feature, are_ordered_alike, as_reading, occurrences, occurrences_alike, occurrences_gap,
 }
 import ./groups { count_ranked, falls_in, groups_of, is_tied, occurrences_have_ranks, rises_in }
-import ./tally { is_balance, meets_risk, rises_are_of_groups, totals_are_groups }
+import ./tally { is_balance, meets_risk, steps_are_of_groups, totals_are_groups }
 
 // Without this import, updown.stet is also proved as a program of its own. That one never makes a
 // Summary of any type, so it reports the proof steps in the generic methods as not proved.
@@ -101,8 +101,7 @@ fn balance_is_of_real_steps<T: Ordered + Copy + Owned>(
   spec groups = groups_of(summary.series.items, tally.length, tally.spacing)
   spec rises = groups.sum(group => rises_in(group))
   spec falls = groups.sum(group => falls_in(group))
-  proof totals_are_groups(tally, summary.series.items)
-  proof rises_are_of_groups(tally, summary.series.items)
+  proof steps_are_of_groups(tally, summary.series.items)
   proof_only(is_balance(balance, rises, rises + falls))
 }
 
@@ -151,12 +150,12 @@ fn only_order_matters<T: Ordered + Copy + Owned, U: Ordered + Copy + Owned>(
   proof if keeps_order(values, transformed) {
     prove are_ordered_alike(ours.series.items, theirs.series.items)
     prove every spacing in spacings {
-      every shape: Shape {
-        occurrences(ours.series.items, length, spacing, shape)
-          == occurrences(theirs.series.items, length, spacing, shape)
+      every feature: Feature {
+        occurrences(ours.series.items, length, spacing, feature)
+          == occurrences(theirs.series.items, length, spacing, feature)
       }
     } by {
-      occurrences_alike(ours.series.items, theirs.series.items, length, spacing, shape)
+      occurrences_alike(ours.series.items, theirs.series.items, length, spacing, feature)
     }
   }
 
@@ -174,21 +173,21 @@ fn nothing_spans_a_gap<T: Ordered + Copy + Owned>(
   whole.push_gap()
   whole.join(later)
   prove every tally in whole.tallies {
-    every shape: Shape {
-      tally.recorded(shape)
-        == occurrences(earlier.series.items, tally.length, tally.spacing, shape)
-          + occurrences(later.series.items, tally.length, tally.spacing, shape)
+    every feature: Feature {
+      tally.recorded(feature)
+        == occurrences(earlier.series.items, tally.length, tally.spacing, feature)
+          + occurrences(later.series.items, tally.length, tally.spacing, feature)
     }
   } by {
-    occurrences_gap(earlier.series.items, later.series.items, tally.length, tally.spacing, shape)
+    occurrences_gap(earlier.series.items, later.series.items, tally.length, tally.spacing, feature)
   }
 
   proof_only(
     every at,
     tally in whole.tallies {
-      every shape: Shape {
-        tally.recorded(shape)
-          == earlier.tallies[at].recorded(shape) + later.tallies[at].recorded(shape)
+      every feature: Feature {
+        tally.recorded(feature)
+          == earlier.tallies[at].recorded(feature) + later.tallies[at].recorded(feature)
       }
     },
   )
@@ -217,7 +216,7 @@ fn laws_for<T: Ordered + Copy + Owned, U: Ordered + Copy + Owned>(values: [T], o
 
 spec fn have_same_counts(ours: [Tally], theirs: [Tally]) -> Bool {
   ours.size == theirs.size and every at, tally in ours {
-    every shape: Shape { tally.recorded(shape) == theirs[at].recorded(shape) }
+    every feature: Feature { tally.recorded(feature) == theirs[at].recorded(feature) }
   }
 }
 

@@ -1,7 +1,7 @@
 // Counts the patterns in a series of readings, at several spacings at once.
 
 import ./definition {
-  Shape, as_reading, is_head, is_tail, occurrences, occurrences_join, occurrences_push,
+  Feature, as_reading, is_head, is_tail, occurrences, occurrences_join, occurrences_push,
 }
 import ./pattern { Length, Spacing, is_unordered }
 import ./tally { Tally }
@@ -91,10 +91,10 @@ pub fn Summary.push(edit self, take value: T) {
 
     start = @tail.size - 1 - tally.span()
     if start >= 0 { tally.record(@tail[start..]) }
-    prove every shape: Shape {
-      tally.recorded(shape) == occurrences(@series.items, tally.length, tally.spacing, shape)
+    prove every feature: Feature {
+      tally.recorded(feature) == occurrences(@series.items, tally.length, tally.spacing, feature)
     } by {
-      occurrences_push(old @series.items, old value, @tail, tally.length, tally.spacing, shape)
+      occurrences_push(old @series.items, old value, @tail, tally.length, tally.spacing, feature)
     }
   }
 
@@ -141,8 +141,8 @@ pub fn Summary.join(edit self, later: Summary<T>) fails Mismatch {
 
     tally.add(later.tallies[at])
     tally.record_across(@tail, cut)
-    prove every shape: Shape {
-      tally.recorded(shape) == occurrences(@series.items, tally.length, tally.spacing, shape)
+    prove every feature: Feature {
+      tally.recorded(feature) == occurrences(@series.items, tally.length, tally.spacing, feature)
     } by {
       occurrences_join(
         old @series.items,
@@ -151,7 +151,7 @@ pub fn Summary.join(edit self, later: Summary<T>) fails Mismatch {
         later.series.items,
         tally.length,
         tally.spacing,
-        shape,
+        feature,
       )
     }
   }

@@ -2,11 +2,17 @@
 
 part measures, missing, proofs/tally
 
-import ./definition { Shape, factorial, occurrences, occurrences_across, occurrences_cut, unbroken }
-import ./groups {
-  counts_add_up, groups_of, index_in_range, index_of, is_tied, rises_add_up, rises_in,
+import ./definition {
+  Feature, Shape, factorial, occurrences, occurrences_across, occurrences_cut, unbroken,
 }
-import ./pattern { Length, Pattern, Spacing, has_tie, pattern_count, pattern_index }
+import ./groups {
+  counts_add_up, falls_in, flat_steps_in, groups_are_rankable, groups_of, index_in_range, index_of,
+  is_tied, occurrences_are_groups, pattern_rises, rises_add_up, rises_below_all, rises_in,
+  steps_add_up,
+}
+import ./pattern {
+  Length, Pattern, Spacing, count_flat_steps, has_tie, pattern_count, pattern_index,
+}
 
 // What to make of a group in which two readings are equal. `earlier_is_lower` is the rule of Bandt
 // and Pompe and of most other packages, under which a flat signal is always rising.
@@ -19,19 +25,23 @@ pub type Tally {
   pub readonly spacing: Spacing,
   untied: List<Size>,
   tied: List<Size>,
+  // The steps of all the groups that are between equal readings, which a pattern doesn't show. A
+  // group can have several, so they may not fit in a Size.
+  flat_steps: Int,
   // These are kept up to date, so that a question doesn't have to go through every pattern.
   untied_total: Size,
   tied_total: Size,
   unseen_patterns: Size,
 } where untied.size == pattern_count(length) and tied.size == untied.size
   claim @untied_total == @untied.sum() and @tied_total == @tied.sum()
+  claim @flat_steps <= @tied_total * (@length - 1)
   claim @unseen_patterns == @untied.count(count => count == 0)
 
 Tally is Equal
 
 internal fn Tally.new(length: Length, spacing: Spacing) -> Tally {
   claim result.length == length and result.spacing == spacing
-  claim every shape: Shape { result.recorded(shape) == 0 }
+  claim every feature: Feature { result.recorded(feature) == 0 }
 
   zeros = List.filled(pattern_count(length), Size(0))
   Tally {
@@ -39,6 +49,7 @@ internal fn Tally.new(length: Length, spacing: Spacing) -> Tally {
     spacing,
     untied: zeros,
     tied: zeros,
+    flat_steps: 0,
     untied_total: 0,
     tied_total: 0,
     unseen_patterns: zeros.size,
@@ -52,15 +63,16 @@ pub fn Tally.span(self) -> Int { (@length - 1) * @spacing }
 internal fn Tally.record<T: Ordered>(edit self, window: [T]) {
   require window.size == @span() + 1
   claim @length == old @length and @spacing == old @spacing
-  claim every shape: Shape {
-    @recorded(shape)
-      == (old self).recorded(shape) + occurrences(unbroken(window), @length, @spacing, shape)
+  claim every feature: Feature {
+    @recorded(feature)
+      == (old self).recorded(feature) + occurrences(unbroken(window), @length, @spacing, feature)
   }
 
   index = pattern_index(window, @length, @spacing)
   if has_tie(window, @length, @spacing) {
     @tied[index] += 1
     @tied_total += 1
+    @flat_steps += count_flat_steps(window, @length, @spacing)
   } else {
     if @untied[index] == 0 { @unseen_patterns -= 1 }
     @untied[index] += 1
@@ -72,19 +84,19 @@ internal fn Tally.record<T: Ordered>(edit self, window: [T]) {
 internal fn Tally.record_across<T: Ordered>(edit self, run: [T], cut: Size) {
   require cut <= run.size
   claim @length == old @length and @spacing == old @spacing
-  claim every shape: Shape {
-    @recorded(shape)
-      == (old self).recorded(shape) + occurrences_across(run, cut, @length, @spacing, shape)
+  claim every feature: Feature {
+    @recorded(feature)
+      == (old self).recorded(feature) + occurrences_across(run, cut, @length, @spacing, feature)
   } by {
-    occurrences_cut(run, cut, @length, @spacing, shape)
+    occurrences_cut(run, cut, @length, @spacing, feature)
   }
 
   span = @span()
   for start in max(cut - span, 0)..min(cut, run.size - span) {
-    invariant every shape: Shape {
-      @recorded(shape) - (old self).recorded(shape)
-        == occurrences(unbroken(run[..min(start + span, run.size)]), @length, @spacing, shape)
-          - occurrences(unbroken(run[..cut]), @length, @spacing, shape)
+    invariant every feature: Feature {
+      @recorded(feature) - (old self).recorded(feature)
+        == occurrences(unbroken(run[..min(start + span, run.size)]), @length, @spacing, feature)
+          - occurrences(unbroken(run[..cut]), @length, @spacing, feature)
     }
 
     @record(run[start..start + span + 1])
@@ -94,8 +106,8 @@ internal fn Tally.record_across<T: Ordered>(edit self, run: [T], cut: Size) {
 internal fn Tally.add(edit self, other: Tally) {
   require other.length == @length
   claim @length == old @length and @spacing == old @spacing
-  claim every shape: Shape {
-    @recorded(shape) == (old self).recorded(shape) + other.recorded(shape)
+  claim every feature: Feature {
+    @recorded(feature) == (old self).recorded(feature) + other.recorded(feature)
   }
 
   for index in 0..@untied.size {
@@ -103,6 +115,7 @@ internal fn Tally.add(edit self, other: Tally) {
     @tied[index] += other.tied[index]
   }
 
+  @flat_steps += other.flat_steps
   @untied_total += other.untied_total
   @tied_total += other.tied_total
   @unseen_patterns = @untied.count(count => count == 0)
@@ -112,9 +125,9 @@ internal fn Tally.add(edit self, other: Tally) {
 pub fn Tally.count(self, pattern: Pattern, ties: Ties = :left_out) -> Int {
   require pattern.length == @length
   claim result
-    == @recorded(Shape { index: pattern.index, has_tie: false })
+    == @recorded(:shape(Shape { index: pattern.index, has_tie: false }))
       + if ties is :earlier_is_lower {
-        @recorded(Shape { index: pattern.index, has_tie: true })
+        @recorded(:shape(Shape { index: pattern.index, has_tie: true }))
       } else {
         0
       }
@@ -149,14 +162,19 @@ pub fn Tally.untied_groups(self) -> Int { @untied_total }
 // The number of groups in which two readings are equal.
 pub fn Tally.tied_groups(self) -> Int { @tied_total }
 
-// The number of groups that have been counted under a shape.
-internal spec fn Tally.recorded(self, shape: Shape) -> Int {
-  if shape.has_tie { @tied.get(shape.index) else 0 } else { @untied.get(shape.index) else 0 }
+// The number of times that a feature has been counted.
+internal spec fn Tally.recorded(self, feature: Feature) -> Int {
+  match feature {
+    :shape(shape) if shape.has_tie => @tied.get(shape.index) else 0
+    :shape(shape) => @untied.get(shape.index) else 0
+    :flat_step => @flat_steps
+  }
 }
 
-// Whether every group of a series has been counted once, under its own shape, and nothing else has.
+// Whether every group of a series has been counted once, under its own shape and with its own flat
+// steps, and nothing else has.
 pub spec fn Tally.is_tally_of<T: Ordered + Exact>(self, series: [T?]) -> Bool {
-  every shape: Shape {
-    @recorded(shape) == occurrences(series, @length, @spacing, shape)
+  every feature: Feature {
+    @recorded(feature) == occurrences(series, @length, @spacing, feature)
   }
 }

@@ -9,7 +9,7 @@ pub proof fn occurrences_overlap<T: Ordered + Exact>(
   after: [T?],
   length: Length,
   spacing: Spacing,
-  shape: Shape,
+  feature: Feature,
 ) {
   require middle.size >= (length - 1) * spacing
     or before.size == 0
@@ -17,18 +17,18 @@ pub proof fn occurrences_overlap<T: Ordered + Exact>(
     or after.size == 0
     or after[0] is none
   decreases after.size
-  claim occurrences(before + middle + after, length, spacing, shape)
-    == occurrences(before + middle, length, spacing, shape)
-      + occurrences(middle + after, length, spacing, shape)
-      - occurrences(middle, length, spacing, shape)
+  claim occurrences(before + middle + after, length, spacing, feature)
+    == occurrences(before + middle, length, spacing, feature)
+      + occurrences(middle + after, length, spacing, feature)
+      - occurrences(middle, length, spacing, feature)
 
   if after.size > 0 {
     rest = after[..after.size - 1]
-    occurrences_overlap(before, middle, rest, length, spacing, shape)
+    occurrences_overlap(before, middle, rest, length, spacing, feature)
 
     // That leaves the last group, which can't reach back into `before`.
-    prove ends_with_shape(before + middle + after, length, spacing, shape)
-      == ends_with_shape(middle + after, length, spacing, shape)
+    prove occurrences_at_end(before + middle + after, length, spacing, feature)
+      == occurrences_at_end(middle + after, length, spacing, feature)
   }
 }
 
@@ -38,20 +38,20 @@ pub proof fn occurrences_cut<T: Ordered + Exact>(
   cut: Int,
   length: Length,
   spacing: Spacing,
-  shape: Shape,
+  feature: Feature,
 ) {
   spec end = min(cut + (length - 1) * spacing, run.size)
 
   require 0 <= cut <= run.size
 
-  claim occurrences(unbroken(run), length, spacing, shape)
-    == occurrences(unbroken(run[..end]), length, spacing, shape)
-      + occurrences(unbroken(run[cut..]), length, spacing, shape)
+  claim occurrences(unbroken(run), length, spacing, feature)
+    == occurrences(unbroken(run[..end]), length, spacing, feature)
+      + occurrences(unbroken(run[cut..]), length, spacing, feature)
 
   before = unbroken(run[..cut])
   middle = unbroken(run[cut..end])
   after = unbroken(run[end..])
-  occurrences_overlap(before, middle, after, length, spacing, shape)
+  occurrences_overlap(before, middle, after, length, spacing, feature)
 }
 
 // The groups that a join adds are all within the tail of one series and the head of the next.
@@ -62,19 +62,19 @@ pub proof fn occurrences_join<T: Ordered + Exact>(
   later: [T?],
   length: Length,
   spacing: Spacing,
-  shape: Shape,
+  feature: Feature,
 ) {
   require is_tail(tail, earlier, (length - 1) * spacing),
     is_head(head, later, (length - 1) * spacing)
-  claim occurrences(earlier + later, length, spacing, shape)
-    == occurrences(earlier, length, spacing, shape)
-      + occurrences(later, length, spacing, shape)
-      + occurrences_across(tail + head, tail.size, length, spacing, shape)
+  claim occurrences(earlier + later, length, spacing, feature)
+    == occurrences(earlier, length, spacing, feature)
+      + occurrences(later, length, spacing, feature)
+      + occurrences_across(tail + head, tail.size, length, spacing, feature)
 
   before = earlier[..earlier.size - tail.size]
   after = later[head.size..]
-  occurrences_overlap(before, unbroken(tail), later, length, spacing, shape)
-  occurrences_overlap(unbroken(tail), unbroken(head), after, length, spacing, shape)
+  occurrences_overlap(before, unbroken(tail), later, length, spacing, feature)
+  occurrences_overlap(unbroken(tail), unbroken(head), after, length, spacing, feature)
   prove identical(before + unbroken(tail), earlier)
 }
 
@@ -85,15 +85,19 @@ pub proof fn occurrences_push<T: Ordered + Exact>(
   tail: [T],
   length: Length,
   spacing: Spacing,
-  shape: Shape,
+  feature: Feature,
 ) {
   spec start = tail.size - 1 - (length - 1) * spacing
 
   require is_tail(tail, series + [some(value)], (length - 1) * spacing + 1)
 
-  claim occurrences(series + [some(value)], length, spacing, shape)
-    == occurrences(series, length, spacing, shape)
-      + if start >= 0 { occurrences(unbroken(tail[start..]), length, spacing, shape) } else { 0 }
+  claim occurrences(series + [some(value)], length, spacing, feature)
+    == occurrences(series, length, spacing, feature)
+      + if start >= 0 {
+        occurrences(unbroken(tail[start..]), length, spacing, feature)
+      } else {
+        0
+      }
 }
 
 pub proof fn occurrences_gap<T: Ordered + Exact>(
@@ -101,10 +105,10 @@ pub proof fn occurrences_gap<T: Ordered + Exact>(
   later: [T?],
   length: Length,
   spacing: Spacing,
-  shape: Shape,
+  feature: Feature,
 ) {
-  claim occurrences(earlier + [none] + later, length, spacing, shape)
-    == occurrences(earlier, length, spacing, shape) + occurrences(later, length, spacing, shape)
+  claim occurrences(earlier + [none] + later, length, spacing, feature)
+    == occurrences(earlier, length, spacing, feature) + occurrences(later, length, spacing, feature)
 }
 
 pub proof fn occurrences_alike<T: Ordered + Exact, U: Ordered + Exact>(
@@ -112,17 +116,18 @@ pub proof fn occurrences_alike<T: Ordered + Exact, U: Ordered + Exact>(
   b: [U?],
   length: Length,
   spacing: Spacing,
-  shape: Shape,
+  feature: Feature,
 ) {
   require are_ordered_alike(a, b)
   decreases a.size
-  claim occurrences(a, length, spacing, shape) == occurrences(b, length, spacing, shape)
+  claim occurrences(a, length, spacing, feature) == occurrences(b, length, spacing, feature)
 
   start = a.size - 1 - (length - 1) * spacing
   if start >= 0 {
-    occurrences_alike(a[..a.size - 1], b[..a.size - 1], length, spacing, shape)
+    occurrences_alike(a[..a.size - 1], b[..a.size - 1], length, spacing, feature)
     lehmer_codes_alike(a[start..], b[start..], length, spacing, length)
-    prove ends_with_shape(a, length, spacing, shape) == ends_with_shape(b, length, spacing, shape)
+    prove occurrences_at_end(a, length, spacing, feature)
+      == occurrences_at_end(b, length, spacing, feature)
   }
 }
 

@@ -10,16 +10,27 @@ pub spec fn has_shape<T: Ordered + Exact>(group: [T?], shape: Shape) -> Bool {
   shape.index == index_of(group) and shape.has_tie == is_tied(group)
 }
 
+pub spec fn flat_steps_in<T: Ordered + Exact>(group: [T?]) -> Int {
+  equal_neighbors(group, group.size, 1)
+}
+
+spec fn occurrences_in<T: Ordered + Exact>(group: [T?], feature: Feature) -> Int {
+  match feature {
+    :shape(shape) => Int(has_shape(group, shape))
+    :flat_step => flat_steps_in(group)
+  }
+}
+
 pub proof fn occurrences_are_groups<T: Ordered + Exact>(
   series: [T?],
   length: Length,
   spacing: Spacing,
-  shape: Shape,
+  feature: Feature,
 ) {
-  claim occurrences(series, length, spacing, shape)
-    == groups_of(series, length, spacing).count(group => has_shape(group, shape))
+  claim occurrences(series, length, spacing, feature)
+    == groups_of(series, length, spacing).sum(group => occurrences_in(group, feature))
 
-  occurrences_up_to(series, series.size, length, spacing, shape)
+  occurrences_up_to(series, series.size, length, spacing, feature)
 }
 
 proof fn occurrences_up_to<T: Ordered + Exact>(
@@ -27,22 +38,22 @@ proof fn occurrences_up_to<T: Ordered + Exact>(
   end: Int,
   length: Length,
   spacing: Spacing,
-  shape: Shape,
+  feature: Feature,
 ) {
   spec span = (length - 1) * spacing
 
   require 0 <= end <= series.size
   decreases end
 
-  claim occurrences(series[..end], length, spacing, shape)
+  claim occurrences(series[..end], length, spacing, feature)
     == range_list(0, max(end - span, 0))
       .filter(start => is_gapless(series, start, start + span))
       .map(start => group_at(series, start, length, spacing))
-      .count(group => has_shape(group, shape))
+      .sum(group => occurrences_in(group, feature))
 
   last = end - 1 - span
   if last >= 0 {
-    occurrences_up_to(series, end - 1, length, spacing, shape)
+    occurrences_up_to(series, end - 1, length, spacing, feature)
     group = group_at(series, last, length, spacing)
     window = series[..end][last..]
     prove every i in 0..length {
@@ -50,8 +61,8 @@ proof fn occurrences_up_to<T: Ordered + Exact>(
     }
 
     shape_of_group(window, group, spacing, length)
-    prove ends_with_shape(series[..end], length, spacing, shape)
-      == (is_gapless(series, last, last + span) and has_shape(group, shape))
+    prove occurrences_at_end(series[..end], length, spacing, feature)
+      == if is_gapless(series, last, last + span) { occurrences_in(group, feature) } else { 0 }
   }
 }
 
@@ -65,6 +76,7 @@ proof fn shape_of_group<T: Ordered + Exact>(window: [T?], group: [T?], spacing: 
   claim lehmer_code(window, group.size, spacing, digits)
     == lehmer_code(group, group.size, 1, digits)
   claim any_equal(window, group.size, spacing) == is_tied(group)
+  claim equal_neighbors(window, group.size, spacing) == flat_steps_in(group)
 
   if digits > 0 { shape_of_group(window, group, spacing, digits - 1) }
 }
@@ -96,7 +108,7 @@ pub proof fn counts_add_up<T: Ordered + Exact>(
 ) {
   require counts.size == factorial(length)
   require every index in 0..counts.size {
-    counts[index] == occurrences(series, length, spacing, Shape { index, has_tie })
+    counts[index] == occurrences(series, length, spacing, :shape(Shape { index, has_tie }))
   }
 
   claim counts.sum() == groups_of(series, length, spacing).count(group => is_tied(group) == has_tie)
@@ -105,7 +117,7 @@ pub proof fn counts_add_up<T: Ordered + Exact>(
   prove every index in 0..counts.size {
     counts[index] == groups.count(group => has_shape(group, Shape { index, has_tie }))
   } by {
-    occurrences_are_groups(series, length, spacing, Shape { index, has_tie })
+    occurrences_are_groups(series, length, spacing, :shape(Shape { index, has_tie }))
   }
 
   counts_add_up_to(counts, groups, has_tie, counts.size)
@@ -138,8 +150,8 @@ pub proof fn occurrences_have_ranks<T: Ordered + Exact>(
   ranks: [Int],
 ) {
   spec groups = groups_of(series, length, spacing)
-  spec untied = occurrences(series, length, spacing, Shape { index, has_tie: false })
-  spec tied = occurrences(series, length, spacing, Shape { index, has_tie: true })
+  spec untied = occurrences(series, length, spacing, :shape(Shape { index, has_tie: false }))
+  spec tied = occurrences(series, length, spacing, :shape(Shape { index, has_tie: true }))
 
   require every reading in series {
     if reading is some(value) { value == value }
@@ -150,15 +162,19 @@ pub proof fn occurrences_have_ranks<T: Ordered + Exact>(
   claim untied == count_ranked(groups, ranks, false)
   claim untied + tied == count_ranked(groups, ranks, true)
 
-  occurrences_are_groups(series, length, spacing, Shape { index, has_tie: false })
-  occurrences_are_groups(series, length, spacing, Shape { index, has_tie: true })
+  occurrences_are_groups(series, length, spacing, :shape(Shape { index, has_tie: false }))
+  occurrences_are_groups(series, length, spacing, :shape(Shape { index, has_tie: true }))
   groups_are_rankable(series, length, spacing)
   prove every group in groups { (index_of(group) == index) == (ranks_of(group) == ranks) } by {
     index_stands_for_ranks(group, ranks)
   }
 }
 
-proof fn groups_are_rankable<T: Ordered + Exact>(series: [T?], length: Length, spacing: Spacing) {
+pub proof fn groups_are_rankable<T: Ordered + Exact>(
+  series: [T?],
+  length: Length,
+  spacing: Spacing,
+) {
   require every reading in series {
     if reading is some(value) { value == value }
   }
@@ -174,13 +190,22 @@ proof fn groups_are_rankable<T: Ordered + Exact>(series: [T?], length: Length, s
   }
 }
 
-// Weighing each pattern's count by its rises gives the rises in the groups themselves.
+// The number of rising steps in the patterns that some counts stand for.
+pub spec fn pattern_rises(counts: [Size], length: Length) -> Int {
+  require counts.size <= pattern_count(length)
+
+  if counts.size == 0 { return 0 }
+  index = counts.size - 1
+  pattern_rises(counts[..index], length) + Pattern { length, index }.rises() * counts[index]
+}
+
+// Weighing each pattern's count by its rises gives the ranked rises in the groups themselves.
 pub proof fn rises_add_up<T: Ordered + Exact>(
   counts: [Size],
   series: [T?],
   length: Length,
   spacing: Spacing,
-  end: Int,
+  has_tie: Bool,
 ) {
   spec groups = groups_of(series, length, spacing)
 
@@ -188,47 +213,89 @@ pub proof fn rises_add_up<T: Ordered + Exact>(
     if reading is some(value) { value == value }
   }
 
-  require 0 <= end <= counts.size, counts.size == pattern_count(length)
+  require counts.size <= pattern_count(length)
   require every index in 0..counts.size {
-    counts[index] == occurrences(series, length, spacing, Shape { index, has_tie: false })
+    counts[index] == occurrences(series, length, spacing, :shape(Shape { index, has_tie }))
   }
 
-  claim range_list(0, end).sum(index => if 0 <= index < counts.size {
-    Pattern { length, index }.rises() * counts[index]
+  claim pattern_rises(counts, length) == rises_below(groups, counts.size, has_tie)
+
+  if counts.size > 0 {
+    index = counts.size - 1
+    pattern = Pattern { length, index }
+    shape = Shape { index, has_tie }
+    rises_add_up(counts[..index], series, length, spacing, has_tie)
+    occurrences_are_groups(series, length, spacing, :shape(shape))
+    groups_are_rankable(series, length, spacing)
+    prove every group in groups {
+      if has_shape(group, shape) { ranked_rises_in(group) == pattern.rises() }
+    } by {
+      rises_are_ranked(group, pattern)
+    }
+
+    prove counts[index] == groups.count(group => has_shape(group, shape))
+    equal_rises_multiply(groups, shape, pattern.rises())
+    rises_below_next(groups, index, has_tie)
+  }
+}
+
+// The ranked rises in the groups whose index is below `end`, of those with a tie or those without.
+pub spec fn rises_below<T: Ordered + Exact>(groups: [[T?]], end: Int, has_tie: Bool) -> Int {
+  groups.sum(group => if 0 <= index_of(group) < end and is_tied(group) == has_tie {
+    ranked_rises_in(group)
   } else {
     0
   })
-    == groups.sum(group => if 0 <= index_of(group) < end and not is_tied(group) {
-      rises_in(group)
-    } else {
-      0
-    })
+}
 
-  if end > 0 {
-    pattern = Pattern { length, index: end - 1 }
-    shape = Shape { index: end - 1, has_tie: false }
-    rises_add_up(counts, series, length, spacing, end - 1)
-    occurrences_are_groups(series, length, spacing, shape)
-    groups_are_rankable(series, length, spacing)
-    prove every group in groups {
-      if has_shape(group, shape) { rises_in(group) == pattern.rises() }
-    } by {
-      rises_are_real(group, pattern)
-    }
+proof fn rises_below_next<T: Ordered + Exact>(groups: [[T?]], index: Size, has_tie: Bool) {
+  claim rises_below(groups, index + 1, has_tie)
+    == rises_below(groups, index, has_tie)
+      + groups.sum(group => if has_shape(group, Shape { index, has_tie }) {
+        ranked_rises_in(group)
+      } else {
+        0
+      })
+}
 
-    equal_rises_multiply(groups, shape, pattern.rises())
-  }
+pub proof fn rises_below_all<T: Ordered + Exact>(groups: [[T?]], end: Int) {
+  require every group in groups { 0 <= index_of(group) < end }
+  claim rises_below(groups, end, false) + rises_below(groups, end, true)
+    == groups.sum(group => ranked_rises_in(group))
 }
 
 proof fn equal_rises_multiply<T: Ordered + Exact>(groups: [[T?]], shape: Shape, rises: Int) {
   require every group in groups {
-    if has_shape(group, shape) { rises_in(group) == rises }
+    if has_shape(group, shape) { ranked_rises_in(group) == rises }
   }
 
-  claim groups.sum(group => if has_shape(group, shape) { rises_in(group) } else { 0 })
+  claim groups.sum(group => if has_shape(group, shape) { ranked_rises_in(group) } else { 0 })
     == rises * groups.count(group => has_shape(group, shape))
 
   if groups.size > 0 {
     equal_rises_multiply(groups[..groups.size - 1], shape, rises)
   }
+}
+
+// Each step rises, falls or is flat, and the flat ones are ranked as rises.
+pub proof fn steps_add_up<T: Ordered + Exact>(groups: [[T?]], length: Length) {
+  spec rises = groups.sum(group => rises_in(group))
+  spec falls = groups.sum(group => falls_in(group))
+  spec flat = groups.sum(group => flat_steps_in(group))
+
+  require every group in groups { group.size == length and is_rankable(group) }
+
+  claim rises + falls + flat == groups.size * (length - 1)
+  claim rises + flat == groups.sum(group => ranked_rises_in(group))
+
+  if groups.size > 0 {
+    steps_add_up(groups[..groups.size - 1], length)
+    steps_of_group(groups[groups.size - 1])
+  }
+}
+
+proof fn steps_of_group<T: Ordered + Exact>(group: [T?]) {
+  require group.size > 0, is_rankable(group)
+  claim rises_in(group) + falls_in(group) + flat_steps_in(group) == group.size - 1
+  claim rises_in(group) + flat_steps_in(group) == ranked_rises_in(group)
 }

@@ -222,12 +222,14 @@ proof fn last_digits_match(a: Int, digit_a: Int, b: Int, digit_b: Int, base: Int
   claim a == b and digit_a == digit_b
 }
 
-proof fn rises_are_real<T: Ordered + Exact>(group: [T?], pattern: Pattern) {
-  require is_rankable(group),
-    not is_tied(group),
-    group.size == pattern.length,
-    index_of(group) == pattern.index
-  claim rises_in(group) == pattern.rises()
+// The number of steps that go up if the earlier of two equal readings is the lower.
+pub spec fn ranked_rises_in<T: Ordered + Exact>(group: [T?]) -> Int {
+  range_list(1, group.size).count(i => is_lower(group, i - 1, i))
+}
+
+proof fn rises_are_ranked<T: Ordered + Exact>(group: [T?], pattern: Pattern) {
+  require is_rankable(group), group.size == pattern.length, index_of(group) == pattern.index
+  claim ranked_rises_in(group) == pattern.rises()
 
   ranks = pattern.ranks()
   index_stands_for_ranks(group, ranks)
@@ -235,8 +237,7 @@ proof fn rises_are_real<T: Ordered + Exact>(group: [T?], pattern: Pattern) {
   ranks_keep_order(group)
   prove every i in 1..group.size {
     is_lower(group, i - 1, i) == is_lower(unbroken(ranks), i - 1, i)
-      and not is_equal(group, i, i - 1)
   }
 
-  prove every i in 1..group.size { is_below(group, i - 1, i) == (ranks[i - 1] < ranks[i]) }
+  prove every i in 1..group.size { is_lower(group, i - 1, i) == (ranks[i - 1] < ranks[i]) }
 }

@@ -14,19 +14,32 @@ pub proof fn totals_are_groups<T: Ordered + Exact>(tally: Tally, series: [T?]) {
   counts_add_up(tally.tied, series, tally.length, tally.spacing, true)
 }
 
-pub proof fn rises_are_of_groups<T: Ordered + Exact>(tally: Tally, series: [T?]) {
+pub proof fn steps_are_of_groups<T: Ordered + Exact>(tally: Tally, series: [T?]) {
   spec groups = groups_of(series, tally.length, tally.spacing)
+  spec rises = groups.sum(group => rises_in(group))
+  spec falls = groups.sum(group => falls_in(group))
 
   require tally.is_tally_of(series)
   require every reading in series {
     if reading is some(value) { value == value }
   }
 
-  claim tally.untied_rises()
-    == groups.sum(group => if is_tied(group) { 0 } else { rises_in(group) })
+  claim pattern_rises(tally.untied, tally.length) + pattern_rises(tally.tied, tally.length)
+    == rises + tally.flat_steps
+  claim (tally.untied.sum() + tally.tied.sum()) * (tally.length - 1)
+    == rises + falls + tally.flat_steps
 
-  rises_add_up(tally.untied, series, tally.length, tally.spacing, tally.untied.size)
+  totals_are_groups(tally, series)
+  occurrences_are_groups(series, tally.length, tally.spacing, :flat_step)
+  groups_are_rankable(series, tally.length, tally.spacing)
+  steps_add_up(groups, tally.length)
+  rises_add_up(tally.untied, series, tally.length, tally.spacing, false)
+  rises_add_up(tally.tied, series, tally.length, tally.spacing, true)
   prove every group in groups { 0 <= index_of(group) < tally.untied.size } by {
     index_in_range(group)
   }
+
+  rises_below_all(groups, tally.untied.size)
+  prove tally.untied.sum() + tally.tied.sum() == groups.size
+  prove tally.flat_steps == groups.sum(group => flat_steps_in(group))
 }

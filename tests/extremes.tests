@@ -17,11 +17,16 @@ test "the scores are the same with nearly as many readings as a summary can coun
   large = doubled(series, 52).tallies[0]
   expect large.untied_groups() == 5 << 52 and large.tied_groups() == 1 << 52
   expect large.shares() == small.shares() and large.entropy() == small.entropy()
-  expect large.rise_balance() == 0.4 and large.time_asymmetry() == 1.0
+  expect large.rise_balance() == 3.0 / 11.0 and large.time_asymmetry() == 1.0
   expect large.distance(small) == 0.0
   expect large.distance(doubled([1, 2, 3], 52).tallies[0]) == 0.6
   expect large.missing(Int.max_value()) is :meaningful(patterns)
     and "{patterns}" == "[021, 201, 210]"
+}
+
+test "a summary can have more flat steps than it can have readings" {
+  summary = doubled([3, 4] + List.filled(13, 5) + [0], 52)
+  expect summary.readings == 1 << 56 and summary.tallies[0].rise_balance() == 0.5
 }
 
 test "two million readings have their known counts, in one pass or in chunks" {

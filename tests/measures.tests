@@ -36,13 +36,8 @@ test "ties are scored only when the caller asks" {
   expect slope.distance(stairs, :earlier_is_lower) == 0.5
 }
 
-// The README warns of these.
-test "with ties left out, only the steep or lively part of a signal is scored" {
-  tooth = List.filled_by(24, i => i / 2) + [8, 5, 2]
-  coarse = List.filled(100, tooth).flat_map(values => values)
-  expect tally_of(coarse, 3).rise_balance() == -1.0
-  expect tally_of(coarse, 2).rise_balance()?.to_fixed(2) == "0.47"
-
+// The README warns of this.
+test "with ties left out, only the lively part of a signal is scored" {
   var rng = random.new(1)
   stuck = tally_of(List.filled_by(1000, _ => rng.float()) + List.filled(100_000, 0.5), 3)
   expect stuck.entropy()?.to_fixed(1) == "1.0"
