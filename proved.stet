@@ -105,6 +105,42 @@ fn balance_is_of_real_steps<T: Ordered + Copy + Owned>(
   proof_only(is_balance(balance, rises, rises + falls))
 }
 
+// Unless the caller asks to rank ties, no entropy, asymmetry or distance comes from a tally in
+// which most groups are tied. Any other tally that has a group gives them.
+fn a_few_groups_never_speak_for_all<T: Ordered + Copy + Owned>(
+  ours: Summary<T>,
+  at: Size,
+  theirs: Summary<T>,
+  their_at: Size,
+  ties: Ties,
+) -> ProofOnly<Bool> {
+  require at < ours.tallies.size, their_at < theirs.tallies.size
+  require theirs.tallies[their_at].length == ours.tallies[at].length
+  claim result
+
+  tally = ours.tallies[at]
+  other = theirs.tallies[their_at]
+  has_entropy = tally.entropy(ties) is not none
+  has_bits = tally.entropy_bits(ties) is not none
+  has_asymmetry = tally.time_asymmetry() is not none
+  has_distance = tally.distance(other, ties) is not none
+  spec groups = groups_of(ours.series.items, tally.length, tally.spacing)
+  spec their_groups = groups_of(theirs.series.items, other.length, other.spacing)
+  proof totals_are_groups(tally, ours.series.items)
+  proof totals_are_groups(other, theirs.series.items)
+  proof_only(
+    has_entropy == can_be_scored(groups, ties)
+      and has_bits == can_be_scored(groups, ties)
+      and has_asymmetry == can_be_scored(groups, :left_out)
+      and has_distance == (can_be_scored(groups, ties) and can_be_scored(their_groups, ties))
+  )
+}
+
+spec fn can_be_scored<T: Ordered + Exact>(groups: [[T?]], ties: Ties) -> Bool {
+  groups.size > 0
+    and (ties is :earlier_is_lower or 2 * groups.count(group => is_tied(group)) <= groups.size)
+}
+
 // Unless the caller asks for them, groups with ties have no say in these scores.
 pub proof fn ties_are_ignored(a: Tally, b: Tally, other: Tally) {
   require a.length == b.length, other.length == a.length, a.counts() == b.counts()
@@ -209,6 +245,7 @@ fn laws_for<T: Ordered + Copy + Owned, U: Ordered + Copy + Owned>(values: [T], o
   _ = summary.at_spacing(1)
   _ = each_group_is_counted_once(summary, 0)
   _ = balance_is_of_real_steps(summary, 0)
+  _ = a_few_groups_never_speak_for_all(summary, 0, summary, 0, :left_out)
   pattern = Pattern.like(values.first_items(3)) else return
   _ = counts_are_of_real_ranks(summary, 0, pattern, :left_out)
   _ = missing_patterns_need_evidence(summary, 0, pattern, 100)

@@ -33,9 +33,9 @@ fn expect_answers(readings: [Int?], others: [Int?], length: Length, spacing: Spa
   tally = summarize(readings, length, [spacing]).tallies[0]
   other = summarize(others, length, [spacing]).tallies[0]
   for ties in Ties.all {
-    counts = model_counts(readings, length, spacing, ties)
-    other_counts = model_counts(others, length, spacing, ties)
-    expect_shares(tally, counts, ties)
+    expect_shares(tally, model_counts(readings, length, spacing, ties), ties)
+    counts = counts_to_score(readings, length, spacing, ties)
+    other_counts = counts_to_score(others, length, spacing, ties)
     expect_close(tally.entropy_bits(ties), entropy_in_base(2.0, counts))
     expect_close(tally.entropy(ties), entropy_in_base(F64(factorial(length)), counts))
     expect_close(tally.distance(other, ties), distance(counts, other_counts))
@@ -48,8 +48,16 @@ fn expect_answers(readings: [Int?], others: [Int?], length: Length, spacing: Spa
   expect tally.seen().map(pattern => pattern.ranks()) == untied.keys().sorted()
   expect tally.rise_balance() == model_balance(readings, length, spacing)
 
-  backward = model_counts(readings.reversed(), length, spacing, :left_out)
-  expect_close(tally.time_asymmetry(), distance(untied, backward))
+  forward = counts_to_score(readings, length, spacing, :left_out)
+  backward = counts_to_score(readings.reversed(), length, spacing, :left_out)
+  expect_close(tally.time_asymmetry(), distance(forward, backward))
+}
+
+// There's nothing to score if more than half of the groups would be left out.
+fn counts_to_score(readings: [Int?], length: Length, spacing: Spacing, ties: Ties) -> Counts {
+  counts = model_counts(readings, length, spacing, ties)
+  groups = total(model_counts(readings, length, spacing, :earlier_is_lower))
+  if 2 * total(counts) < groups { Counts() } else { counts }
 }
 
 fn expect_shares(tally: Tally, expected: Counts, ties: Ties) {
