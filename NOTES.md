@@ -2,11 +2,9 @@
 
 ## Open questions about the spec
 - **What is the pattern of a group with two equal readings?** The spec doesn't say. Such groups are
-  counted apart and left out of the measures, since the usual rule, that the earlier reading is the
-  lower, makes a flat signal look as if it rose. A caller can still ask for that rule. By default,
-  scores describe only what's left, with no warning beyond `tied_groups()`. A sensor that's stuck
-  for 99% of its readings can have an entropy of 1.0. Should a score be withheld when most groups
-  are tied, or a tied group be shared among the patterns that it could have had?
+  counted apart, since the usual rule, that the earlier reading is the lower, makes a flat signal
+  look as if it rose. A caller can still ask for that rule. Should a tied group be shared among the
+  patterns that it could have had?
 - **How many readings are "enough"?** We take it to mean that pure noise would be called meaningful
   at most once in 100 times, or at a rate that the caller chooses. The bound that's used allows for
   overlapping groups, ties and gaps, so it waits several times longer than clean data strictly needs.
@@ -27,6 +25,8 @@
 6. Equal readings never pass for a rise or a fall, unless I ask for that.
 7. The rise balance is that of the real steps in all my groups, however I cut and join them, and a
    flat step never passes for a rise or a fall.
+8. Unless I ask to rank ties, I get no entropy, asymmetry or distance from a tally in which most
+   groups are tied.
 
 ## Other rules
 - Gaps in a row each add one to `gaps`, as do gaps at either end.

@@ -50,7 +50,7 @@ A `Summary<T>` takes readings. `length` is from 2 to 10, and 3 to 6 is usual.
 | `tallies`, `at_spacing(spacing)` | The `Tally` for each spacing |
 | `readings`, `gaps` | How many of each there were |
 
-A `Tally` has the counts at one spacing. Its scores are `none` until it has a group to score.
+A `Tally` has the counts at one spacing.
 
 | Tally | What it gives |
 |-|-|
@@ -67,10 +67,22 @@ A `Tally` has the counts at one spacing. Its scores are `none` until it has a gr
 A `Pattern` prints as its ranks, so low, high, middle is `021`. It has `ranks()`, `rises()` and
 `reversed()`. Passing `count` or `distance` something of another length panics.
 
+## Why a score is `none`
+Each tally is judged as it stands, so its scores come back once enough untied groups arrive.
+
+| If | Then |
+|-|-|
+| `untied_groups() + tied_groups() == 0` | There are no groups yet, so there's no score at all |
+| `tied_groups() > untied_groups()` | Most groups are tied, and nobody can know how they'd have ranked. So `entropy()`, `entropy_bits()`, `time_asymmetry()` and `distance()` are withheld |
+
+For `distance()`, ask that of both tallies. Nothing is withheld under `ties: :earlier_is_lower`, which
+`time_asymmetry()` doesn't take. Once there are groups, `rise_balance()` is `none` only if all their
+steps are flat, and `shares()` only if all of them are left out.
+
 ## Before you trust a score
-- **Groups with equal readings are left out,** except from the rise balance, so look at
-  `tied_groups()` if your readings are coarse. What's left can mislead. A sensor that sticks keeps
-  the entropy that it had.
+- **Ties below the limit can still shift a score.** Groups with equal readings are left out of all
+  but the rise balance, and they may be as many as half. A noisy sensor that's stuck for 45% of its
+  readings still has an entropy of 1. So look at `tied_groups()` if your readings are coarse.
 - **Most other packages rank the earlier of two equal readings lower.** For their numbers, pass
   `ties: :earlier_is_lower` to `count`, `counts`, `shares`, `distance` or either entropy.
 - **A gap drops every group that reaches across it,** even one that has all its own readings. So
@@ -113,8 +125,11 @@ mean by a group and its ranks.
   any pushes, gaps and joins. A flat step is neither, and the balance is `none` just when no step
   rises or falls.
 - Each of the `shares()` is its count over the total.
-- Groups with ties make no difference to time asymmetry, nor to shares, entropy or distance unless
-  you ask for them.
+- Entropy, bits and time asymmetry are given exactly when there's a group and at most half of the
+  groups are tied, and distance when that's so of both tallies. If you ask to rank ties, one group
+  is enough.
+- Groups with ties make no difference to the shares, nor to an entropy, distance or time asymmetry
+  that's given, unless you ask for them.
 
 These are only tested:
 - The values of `entropy()`, `entropy_bits()`, `distance()` and `time_asymmetry()`, and that they

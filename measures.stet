@@ -1,15 +1,22 @@
 // Scores that are worked out from a tally. Each is none if there are no groups to base it on.
+// Entropy, distance and asymmetry are also none if most groups would be left out for their ties.
 
 part of tally
 
 // Returns the permutation entropy, from 0 if all groups have one pattern to 1 if every pattern is
-// equally common. It reads low until there are many more groups than patterns.
+// equally common. It reads low until there are many more groups than patterns. It's none if most
+// groups are tied, unless the caller asks to rank ties.
 pub fn Tally.entropy(self, ties: Ties = :left_out) -> F64? {
+  claim (result is not none) == @has_score(ties)
+
   try @entropy_bits(ties) / most_bits(@length)
 }
 
-// Returns the permutation entropy in bits, from 0 to log2(length!).
+// Returns the permutation entropy in bits, from 0 to log2(length!). It's none when `entropy` is.
 pub fn Tally.entropy_bits(self, ties: Ties = :left_out) -> F64? {
+  claim (result is not none) == @has_score(ties)
+
+  if @leaves_out_most(ties) { return none }
   shares = try @shares(ties)
   bits = shares.sum(share => if share > 0.0 { share * (1.0 / share).log2() } else { 0.0 })
 
@@ -21,25 +28,44 @@ pub fn Tally.entropy_bits(self, ties: Ties = :left_out) -> F64? {
 fn most_bits(length: Length) -> F64 { F64(pattern_count(length)).log2() }
 
 // Says how far apart two mixes of patterns of one length are, from 0 if each pattern has the same
-// share of both to 1 if they have none in common. This is the total variation distance.
+// share of both to 1 if they have none in common. This is the total variation distance. It's none
+// if most groups of either are tied, unless the caller asks to rank ties.
 pub fn Tally.distance(self, other: Tally, ties: Ties = :left_out) -> F64? {
   require other.length == @length
+  claim (result is not none) == (@has_score(ties) and other.has_score(ties))
 
+  if @leaves_out_most(ties) or other.leaves_out_most(ties) { return none }
   distance_between(@counts(ties), other.counts(ties))
 }
 
 // Returns the distance between the series and itself played backward. It's 0 if every pattern is as
 // common as its reverse, and 1 if no pattern's reverse ever occurs. Chance alone makes it read high
-// until there are many more groups than patterns. Groups with ties are left out.
+// until there are many more groups than patterns. Groups with ties are left out, and it's none if
+// that's most of them.
 pub fn Tally.time_asymmetry(self) -> F64? {
+  claim (result is not none) == @has_score(:left_out)
+
+  if @leaves_out_most(:left_out) { return none }
   counts = @counts()
   distance_between(counts, played_backward(counts, @length))
 }
 
+// Nobody can know how tied readings would have ranked, so a few untied groups can't speak for them.
+fn Tally.leaves_out_most(self, ties: Ties) -> Bool {
+  ties is :left_out and @tied_groups() > @untied_groups()
+}
+
 // Returns the counts that the same groups have when time runs backward.
 fn played_backward(counts: [Int], length: Length) -> List<Int> {
+  claim if counts.sum() > 0 { result.sum() > 0 }
+
   var backward = List.filled(counts.size, 0)
   for index, count in counts {
+    invariant every each in backward { each >= 0 }
+    invariant if counts[..index].sum() > 0 {
+      any each in backward { each > 0 }
+    }
+
     if count > 0 { backward[Pattern { length, index }.reversed().index] = count }
   }
 
@@ -99,6 +125,7 @@ pub fn Tally.shares(self, ties: Ties = :left_out) -> List<F64>? {
 // The shares are put over a common denominator, so that only the last step rounds.
 fn distance_between(ours: [Int], theirs: [Int]) -> F64? {
   require ours.size == theirs.size
+  claim (result is none) == (ours.sum() == 0 or theirs.sum() == 0)
 
   our_total = i128(ours.sum())
   their_total = i128(theirs.sum())
@@ -110,6 +137,11 @@ fn distance_between(ours: [Int], theirs: [Int]) -> F64? {
   }
 
   F64(excess) / F64(our_total * their_total)
+}
+
+// Whether a tally has any groups, and at least half of them would be in a score.
+spec fn Tally.has_score(self, ties: Ties) -> Bool {
+  @untied.sum() + @tied.sum() > 0 and (ties is :earlier_is_lower or @untied.sum() >= @tied.sum())
 }
 
 // Whether a score is the share of some steps that rise, less the share that don't.

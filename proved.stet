@@ -141,14 +141,21 @@ spec fn can_be_scored<T: Ordered + Exact>(groups: [[T?]], ties: Ties) -> Bool {
     and (ties is :earlier_is_lower or 2 * groups.count(group => is_tied(group)) <= groups.size)
 }
 
-// Unless the caller asks for them, groups with ties have no say in these scores.
+// Unless the caller asks for them, groups with ties have no say in the shares, nor in a score that
+// isn't withheld.
 pub proof fn ties_are_ignored(a: Tally, b: Tally, other: Tally) {
+  spec are_given = a.tied_groups() <= a.untied_groups() and b.tied_groups() <= b.untied_groups()
+
   require a.length == b.length, other.length == a.length, a.counts() == b.counts()
+
   claim identical(a.shares(), b.shares())
-  claim identical(a.entropy_bits(), b.entropy_bits()) and identical(a.entropy(), b.entropy())
-  claim identical(a.distance(other), b.distance(other))
-  claim identical(other.distance(a), other.distance(b))
-  claim identical(a.time_asymmetry(), b.time_asymmetry())
+  claim if are_given {
+    identical(a.entropy_bits(), b.entropy_bits()) and identical(a.entropy(), b.entropy())
+  }
+
+  claim if are_given { identical(a.distance(other), b.distance(other)) }
+  claim if are_given { identical(other.distance(a), other.distance(b)) }
+  claim if are_given { identical(a.time_asymmetry(), b.time_asymmetry()) }
 }
 
 // Joined chunks give exactly the counts of one pass.

@@ -144,6 +144,8 @@ pub fn Tally.counts(self, ties: Ties = :left_out) -> List<Int> {
     count == @untied[index] + if ties is :earlier_is_lower { @tied[index] } else { 0 }
   }
 
+  claim result.sum() == @untied.sum() + if ties is :earlier_is_lower { @tied.sum() } else { 0 }
+
   Pattern.all(@length).map(pattern => @count(pattern, ties))
 }
 

@@ -9,6 +9,7 @@ pub proof fn totals_are_groups<T: Ordered + Exact>(tally: Tally, series: [T?]) {
 
   claim tally.untied.sum() == groups.count(group => not is_tied(group))
   claim tally.tied.sum() == groups.count(group => is_tied(group))
+  claim tally.untied.sum() + tally.tied.sum() == groups.size
 
   counts_add_up(tally.untied, series, tally.length, tally.spacing, false)
   counts_add_up(tally.tied, series, tally.length, tally.spacing, true)
@@ -40,6 +41,5 @@ pub proof fn steps_are_of_groups<T: Ordered + Exact>(tally: Tally, series: [T?])
   }
 
   rises_below_all(groups, tally.untied.size)
-  prove tally.untied.sum() + tally.tied.sum() == groups.size
   prove tally.flat_steps == groups.sum(group => flat_steps_in(group))
 }

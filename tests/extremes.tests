@@ -1,7 +1,7 @@
 import sim
 import tasks
 import updown { Mismatch, Pattern, Summary, Ties }
-import ./model { Level, even_mix, factorial, tally_of }
+import ./model { Level, even_mix, factorial, is_mostly_tied, tally_of }
 
 // Each doubling adds a copy of the whole series after a gap.
 fn doubled(values: [Int], times: Int) -> Summary<Int> {
@@ -98,13 +98,19 @@ test "no score leaves its range" (doublings: Doublings, others: [Level]) {
   tally = summary.tallies[0]
   most_bits = F64(factorial(length)).log2()
   for ties in Ties.all {
-    expect tally.entropy_bits(ties) is some(bits) and 0.0 <= bits <= most_bits
-    expect tally.entropy(ties) is some(entropy) and 0.0 <= entropy <= 1.0
-    expect tally.distance(ramp.tallies[0], ties) is some(distance) and 0.0 <= distance <= 1.0
+    is_withheld = ties is :left_out and is_mostly_tied(tally)
+    expect_up_to(tally.entropy_bits(ties), most_bits, is_withheld)
+    expect_up_to(tally.entropy(ties), 1.0, is_withheld)
+    expect_up_to(tally.distance(ramp.tallies[0], ties), 1.0, is_withheld)
   }
 
-  expect tally.time_asymmetry() is some(asymmetry) and 0.0 <= asymmetry <= 1.0
+  expect_up_to(tally.time_asymmetry(), 1.0, is_mostly_tied(tally))
   expect tally.rise_balance() is some(balance) and -1.0 <= balance <= 1.0
+}
+
+fn expect_up_to(score: F64?, most: F64, is_withheld: Bool) {
+  expect (score is none) == is_withheld
+  if score is some(value) { expect 0.0 <= value <= most }
 }
 
 test "the smallest and largest readings are only compared" {

@@ -1,6 +1,6 @@
 import random
 import updown { Summary }
-import ./model { Level, ShortLength, tally_of }
+import ./model { Level, ShortLength, is_mostly_tied, tally_of }
 
 // Bandt and Pompe give 0.918 and 1.522 bits.
 test "the published example has the published entropies" {
@@ -37,11 +37,13 @@ test "ties are scored only when the caller asks" {
 }
 
 // The README warns of this.
-test "with ties left out, only the lively part of a signal is scored" {
+test "only the lively part of a signal is scored, until most of it is stuck" {
   var rng = random.new(1)
-  stuck = tally_of(List.filled_by(1000, _ => rng.float()) + List.filled(100_000, 0.5), 3)
-  expect stuck.entropy()?.to_fixed(1) == "1.0"
-  expect stuck.entropy(:earlier_is_lower)?.to_fixed(1) == "0.0"
+  lively = List.filled_by(1000, _ => rng.float())
+  expect tally_of(lively + List.filled(900, 0.5), 3).entropy()?.to_fixed(1) == "1.0"
+
+  stuck = tally_of(lively + List.filled(100_000, 0.5), 3)
+  expect stuck.entropy() is none and stuck.entropy(:earlier_is_lower)?.to_fixed(1) == "0.0"
 }
 
 test "distance compares shares, whatever the sizes of the series" {
@@ -79,7 +81,8 @@ test "a series can be asymmetric though it rises as often as it falls" {
 
 test "for pairs, asymmetry is the size of the balance" (levels: [Level]) {
   tally = tally_of(levels, 2)
-  expect tally.time_asymmetry() == tally.rise_balance()?.abs()
+  expect tally.time_asymmetry()
+    == if is_mostly_tied(tally) { none } else { tally.rise_balance()?.abs() }
 }
 
 test "playing a series backward swaps its rises and falls" (levels: [Level], length: ShortLength) {
@@ -92,6 +95,7 @@ test "playing a series backward swaps its rises and falls" (levels: [Level], len
 test "ties never make a palindrome look asymmetric" (levels: [Level], length: ShortLength) {
   tally = tally_of(levels + levels.reversed(), length)
   if tally.untied_groups() > 0 {
-    expect tally.time_asymmetry() == 0.0 and tally.rise_balance() == 0.0
+    expect tally.time_asymmetry() == if is_mostly_tied(tally) { none } else { some(0.0) }
+    expect tally.rise_balance() == 0.0
   }
 }

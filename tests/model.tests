@@ -26,6 +26,8 @@ pub fn tally_of<T: Ordered + Copy + Owned>(values: [T], length: Length) -> Tally
   Summary.of(values, length, [1]).tallies[0]
 }
 
+pub fn is_mostly_tied(tally: Tally) -> Bool { tally.tied_groups() > tally.untied_groups() }
+
 // Has one group of each pattern.
 pub fn even_mix(length: Length) -> Summary<Int> {
   var summary = Summary<Int>.new(length, [1])
