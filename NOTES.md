@@ -1,20 +1,7 @@
 # Notes
 
 ## Open questions about the spec
-- **What is the pattern of a group with two equal readings?** The spec doesn't say. Such groups are
-  counted apart, since the usual rule, that the earlier reading is the lower, makes a flat signal
-  look as if it rose. A caller can still ask for that rule. Should a tied group be shared among the
-  patterns that it could have had?
-- **How many readings are "enough"?** We take it to mean that pure noise would be called meaningful
-  at most once in 100 times, or at a rate that the caller chooses. The bound that's used allows for
-  overlapping groups, ties and gaps, so it waits several times longer than clean data strictly needs.
-- **May a wide spacing step over a gap?** We take "no pattern spans a gap" strictly, so it may not,
-  even if none of the group's own readings is missing. With one reading in 100 lost at random,
-  length 4 keeps 5% of its groups at spacing 100, and none at 500. Stepping over would keep 96%, but
-  each gap would have to say how many readings it stands for.
-- **Is "a way to compare values" just `<`?** We take it so. A type that only has a `compare` method,
-  such as `big.Integer`, can't be a reading. The alternative is to let the caller pass a comparison,
-  which the proofs would have to trust to be an order.
+None.
 
 ## Rules that must always hold
 1. Every group of my readings is counted once, under the pattern that it really has.
@@ -29,6 +16,14 @@
    groups are tied.
 
 ## Other rules
+- A tied group is counted apart, and is never shared among the patterns that it could have had.
+- "Enough" readings means that pure noise would be called meaningful at most once in 100 times, or
+  at a rate that the caller chooses. The bound allows for overlapping groups, ties and gaps, so it
+  waits several times longer than clean data strictly needs.
+- A wide spacing never steps over a gap, even if none of the group's own readings is missing.
+- `<` is the only way to compare readings, so a type that only has a `compare` method, such as
+  `big.Integer`, can't be a reading.
+- A join takes the caller's word that its chunks are adjacent and in order.
 - Gaps in a row each add one to `gaps`, as do gaps at either end.
 - An infinity is an ordinary reading, and 0.0 ties with -0.0.
 - A tie is any two equal readings in a group, even if they aren't neighbors.
