@@ -98,8 +98,6 @@ fn count_rises(counts: [Size], length: Length) -> Int {
 
   var rises = 0
   for index, count in counts {
-    invariant rises == pattern_rises(counts[..index], length)
-
     if count > 0 { rises += Pattern { length, index }.rises() * count }
   }
 

@@ -75,7 +75,6 @@ pub proof fn occurrences_join<T: Ordered + Exact>(
   after = later[head.size..]
   occurrences_overlap(before, unbroken(tail), later, length, spacing, feature)
   occurrences_overlap(unbroken(tail), unbroken(head), after, length, spacing, feature)
-  prove identical(before + unbroken(tail), earlier)
 }
 
 // The group that a new reading completes, if there is one, is within the tail.

@@ -65,7 +65,6 @@ pub proof fn ranks_rank_themselves(ranks: [Int]) {
   }
 
   prove every i in 0..ranks.size { ranks_of(unbroken(ranks))[i] == ranks[i] } by {
-    prove 0 <= ranks[i] < ranks.size
     count_below_sorted(range_list(0, ranks.size), ranks[i])
     prove ranks.count(rank => rank < ranks[i]) == ranks[i]
   }
