@@ -95,7 +95,8 @@ steps are flat, and `shares()` only if all of them are left out.
 
 Each spacing takes `16 * length!` bytes, and a summary keeps up to `3 * (length - 1)` readings for
 each unit of its widest spacing. On ten million floats, a reading took about 8 ns for each spacing at
-length 3, 26 ns at length 7 and 200 ns at length 10.
+length 3, 26 ns at length 7 and 200 ns at length 10. A tied group takes a little extra, to count its
+flat steps.
 
 It's cheap to call `count`, `untied_groups`, `tied_groups` or `groups_needed` after every reading,
 and so is `missing` unless it has patterns to list. A score, a list or a join goes through all the
@@ -126,8 +127,8 @@ mean by a group and its ranks.
   rises or falls.
 - Each of the `shares()` is its count over the total.
 - Entropy, bits and time asymmetry are given exactly when there's a group and at most half of the
-  groups are tied, and distance when that's so of both tallies. If you ask to rank ties, one group
-  is enough.
+  groups are tied, and distance when that's so of both tallies. For an entropy or a distance that
+  you ask to rank ties, one group is enough.
 - Groups with ties make no difference to the shares, nor to an entropy, distance or time asymmetry
   that's given, unless you ask for them.
 
