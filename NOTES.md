@@ -4,7 +4,8 @@
 None.
 
 ## Rules that must always hold
-1. Every group of my readings is counted once, under the pattern that it really has.
+1. Every group of my readings is counted once, under the pattern that it really has. A window counts
+   it for just as long as it lies wholly inside.
 2. Changing my units or scale, in any way that keeps the values in order, changes no count.
 3. However I cut my readings into chunks, joining them gives exactly the counts of one pass.
 4. No pattern is made of readings from both sides of a gap.
@@ -14,12 +15,17 @@ None.
    flat step never passes for a rise or a fall.
 8. Unless I ask to rank ties, I get no entropy, asymmetry or distance from a tally in which most
    groups are tied.
+9. After any readings, gaps and joins, a window's tallies answer exactly as those of a new summary
+   of the latest places that I gave it, up to its width. What has left leaves no trace, however long
+   it runs.
+10. Joined windows are exactly the window of one pass.
 
 ## Other rules
 - A tied group is counted apart, and is never shared among the patterns that it could have had.
 - "Enough" readings means that pure noise would be called meaningful at most once in 100 times, or
   at a rate that the caller chooses. The bound allows for overlapping groups, ties and gaps, so it
-  waits several times longer than clean data strictly needs.
+  waits several times longer than clean data strictly needs. A window needs the same number of
+  groups, and its risk is for one look.
 - A wide spacing never steps over a gap, even if none of the group's own readings is missing.
 - `<` is the only way to compare readings, so a type that only has a `compare` method, such as
   `big.Integer`, can't be a reading.
@@ -30,4 +36,6 @@ None.
 - A step goes from one of a group's readings to its next, and counts once for each group that it's in.
 - The list of spacings may be empty or have repeats. It gets one tally for each entry.
 - Two summaries with no spacings can be joined even if their lengths differ, since they have no counts.
+  Two such windows can't.
 - A summary counts up to 2^56 readings, and panics beyond that.
+- A window counts up to 2^63 - 1 places that have left it, and panics beyond that.
