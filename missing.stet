@@ -15,7 +15,8 @@ pub type Missing =
 
 // Reports the patterns that no group without a tie has had. For readings that are drawn
 // independently from one distribution, the risk of `meaningful` is at most one in `one_in`, however
-// often this tally is asked as it grows.
+// often a summary's tally is asked as it grows. For a window's, that's the risk of one look, and it
+// adds up as the window slides.
 pub fn Tally.missing(self, one_in: Odds = 100) -> Missing {
   // Nothing is called meaningful until noise would be expected to show each pattern five times.
   claim if result is :meaningful(_) { @untied.sum() >= 5 * factorial(@length) }

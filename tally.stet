@@ -80,6 +80,22 @@ internal fn Tally.record<T: Ordered>(edit self, window: [T]) {
   }
 }
 
+// Undoes `record` of the same readings.
+internal fn Tally.forget<T: Ordered>(edit self, stretch: [T]) {
+  require stretch.size == @span() + 1
+
+  index = pattern_index(stretch, @length, @spacing)
+  if has_tie(stretch, @length, @spacing) {
+    @tied[index] -= 1
+    @tied_total -= 1
+    @flat_steps -= count_flat_steps(stretch, @length, @spacing)
+  } else {
+    @untied[index] -= 1
+    @untied_total -= 1
+    if @untied[index] == 0 { @unseen_patterns += 1 }
+  }
+}
+
 // Counts the groups of a run of readings that start before `cut` and end at it or after it.
 internal fn Tally.record_across<T: Ordered>(edit self, run: [T], cut: Size) {
   require cut <= run.size

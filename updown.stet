@@ -6,13 +6,16 @@ pub module
 import ./pattern
 import ./summary
 import ./tally
+import ./window
 
 pub type Summary<T: Ordered + Copy + Owned> = summary.Summary<T>
+pub type Window<T: Ordered + Copy + Owned> = window.Window<T>
 pub type Tally = tally.Tally
 pub type Ties = tally.Ties
 pub type Pattern = pattern.Pattern
 pub type Length = pattern.Length
 pub type Spacing = pattern.Spacing
+pub type Width = window.Width
 pub type Mismatch = summary.Mismatch
 pub type Missing = tally.Missing
 pub type Odds = tally.Odds

@@ -1,11 +1,12 @@
 // A slow, plain way to count patterns, which ranks a group by sorting it.
 
-import updown { Length, Pattern, Spacing, Summary, Tally, Ties }
+import updown { Length, Pattern, Spacing, Summary, Tally, Ties, Width, Window }
 
 // These are small so that generated series have many groups, with and without ties.
 pub type Level = Int where 0 <= it <= 15
 pub type ShortLength = Int where 2 <= it <= 5
 pub type ShortSpacing = Int where 1 <= it <= 4
+pub type ShortWidth = Int where 1 <= it <= 20
 
 // Turns generated levels into readings, in which none stands for a gap.
 pub fn with_gaps(levels: [Level]) -> List<Int?> {
@@ -19,6 +20,15 @@ pub fn summarize(readings: [Int?], length: Length, spacings: [Spacing]) -> Summa
   }
 
   summary
+}
+
+pub fn slide(places: [Int?], length: Length, spacings: [Spacing], width: Width) -> Window<Int> {
+  var window = Window<Int>.new(length, spacings, width)
+  for place in places {
+    if place is some(value) { window.push(value) } else { window.push_gap() }
+  }
+
+  window
 }
 
 // Counts the groups of neighbors.
@@ -51,6 +61,21 @@ pub fn expect_counts(summary: Summary<Int>, readings: [Int?]) {
         == Pattern.all(tally.length).map(pattern => expected.get(pattern.ranks()) else 0)
     }
   }
+}
+
+// Checks that a window is that of all the places that it was given. Equal tallies answer alike.
+pub fn expect_window(window: Window<Int>, places: [Int?], length: Length, spacings: [Spacing]) {
+  held = places.last_items(window.width)
+  fresh = summarize(held, length, spacings)
+  expect window.tallies == fresh.tallies
+  expect window.readings == fresh.readings and window.gaps == fresh.gaps
+  expect window.departed == places.size - held.size
+  expect window.is_full() == (places.size >= window.width)
+}
+
+// The patterns that occur in groups without ties, each with its count, as in "012: 2, 120: 1".
+pub fn listed(tally: Tally) -> Text {
+  tally.seen().map(pattern => "{pattern}: {tally.count(pattern)}").join(", ")
 }
 
 // How many groups had each list of ranks. Those that never occur aren't in it.
