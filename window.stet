@@ -2,6 +2,7 @@
 
 import ./pattern { Length, Spacing, is_unordered }
 import ./places { Places }
+import ./summary { Summary }
 import ./tally { Tally }
 
 // The most places that a window holds. Every reading, NaN and marked gap takes one.
@@ -19,6 +20,7 @@ pub type Window<T: Ordered + Copy + Owned> {
   pub readonly gaps: Size,
   // The number of places that have left, which is the position of the earliest that it holds.
   pub readonly departed: Int,
+  length: Length,
   places: Places<T>,
 }
 
@@ -37,6 +39,7 @@ pub fn Window.new(length: Length, spacings: [Spacing], width: Width) -> Window<T
     readings: 0,
     gaps: 0,
     departed: 0,
+    length,
     places: Places<T>.new(),
   }
 }
@@ -90,4 +93,14 @@ fn record_last_groups<T: Ordered>(edit tallies: List<Tally>, run: [T]) {
 // Returns the counts at a spacing, or none if it isn't one of this window's.
 pub fn Window.at_spacing(self, spacing: Int) -> read Tally? {
   @tallies.first_where(tally => tally.spacing == spacing)
+}
+
+// Returns an ordinary summary of just the places that are held now, which it counts afresh.
+pub fn Window.summary(self) -> Summary<T> {
+  var summary = Summary<T>.new(@length, @tallies.map(tally => tally.spacing))
+  for place in @places.list() {
+    if place is some(value) { summary.push(value) } else { summary.push_gap() }
+  }
+
+  summary
 }
