@@ -17,6 +17,7 @@ pub type Length = pattern.Length
 pub type Spacing = pattern.Spacing
 pub type Width = window.Width
 pub type Mismatch = summary.Mismatch
+pub type WindowMismatch = window.WindowMismatch
 pub type Missing = tally.Missing
 pub type Odds = tally.Odds
 

@@ -24,6 +24,15 @@ pub type Window<T: Ordered + Copy + Owned> {
   places: Places<T>,
 }
 
+// The failure of a join whose windows don't count the same groups.
+pub data WindowMismatch {}
+
+pub WindowMismatch is Shown {
+  fn text(self) -> Text {
+    "windows can only be joined if they have the same length, spacings and width"
+  }
+}
+
 // Returns the window that has slid over a series. Its groups are those of `Summary.of`.
 pub fn Window.of(values: [T], length: Length, spacings: [Spacing], width: Width) -> Window<T> {
   var window = Window<T>.new(length, spacings, width)
@@ -59,6 +68,21 @@ pub fn Window.push_gap(edit self) { @add(none) }
 pub fn Window.extend(edit self, values: [T]) {
   for value in values { @push(value) }
 }
+
+// Adds the window of the chunk that comes straight after this one, as if all of that chunk had been
+// pushed here. If readings are missing between the two, mark their places with `push_gap` first.
+pub fn Window.join(edit self, later: Window<T>) fails WindowMismatch {
+  if @length != later.length or @spacings() != later.spacings() or @width != later.width {
+    fail WindowMismatch {}
+  }
+
+  for place in take later.places.list() { @add(place) }
+
+  // If the later window has let any places go, it's full, and has pushed out all that was here.
+  @departed += later.departed
+}
+
+fn Window.spacings(self) -> List<Spacing> { @tallies.map(tally => tally.spacing) }
 
 // Adds a reading, or a gap for none, and pushes out the oldest place if there's no room.
 fn Window.add(edit self, take place: T?) {
@@ -97,7 +121,7 @@ pub fn Window.at_spacing(self, spacing: Int) -> read Tally? {
 
 // Returns an ordinary summary of just the places that are held now, which it counts afresh.
 pub fn Window.summary(self) -> Summary<T> {
-  var summary = Summary<T>.new(@length, @tallies.map(tally => tally.spacing))
+  var summary = Summary<T>.new(@length, @spacings())
   for place in @places.list() {
     if place is some(value) { summary.push(value) } else { summary.push_gap() }
   }

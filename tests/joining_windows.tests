@@ -1,0 +1,116 @@
+import sim
+import tasks
+import updown { Spacing, Window, WindowMismatch }
+import ./model {
+  Level, ShortLength, ShortSpacing, ShortWidth, expect_counts, expect_window, listed, slide,
+  with_gaps,
+}
+
+test "joined windows are the window of one pass, even if a later one has let places go" {
+  chunks: List<List<Int>> = if each(true, false) {
+    [[4, 7, 9], [10], [], [6, 11, 3]]
+  } else {
+    [[4], [7, 9, 10, 6, 11, 3]]
+  }
+
+  var window = Window.of(chunks[0], 3, [1], 5)
+  for chunk in chunks[1..] { window.join(Window.of(chunk, 3, [1], 5)) }
+  expect window.departed == 2 and listed(window.tallies[0]) == "102: 1, 120: 2"
+  expect_window(window, [4, 7, 9, 10, 6, 11, 3], 3, [1])
+}
+
+test "a join with another length, other spacings or another width fails, and changes nothing" {
+  var window = Window.of([4, 7, 9, 10, 6, 11, 3], 3, [1], 5)
+  expect window.join(Window.of([5, 6], 3, [1], 6)) fails WindowMismatch {}
+  expect window.join(Window.of([5, 6], 4, [1], 5)) fails WindowMismatch {}
+  expect window.join(Window.of([5, 6], 3, [2], 5)) fails WindowMismatch {}
+  expect window.join(Window.of([5, 6], 3, [1, 1], 5)) fails WindowMismatch {}
+  expect_window(window, [4, 7, 9, 10, 6, 11, 3], 3, [1])
+  window.push(0)
+  expect_window(window, [4, 7, 9, 10, 6, 11, 3, 0], 3, [1])
+}
+
+test "the order of the spacings matters to a join, and so does the length if there are none" {
+  var window = Window.of([1], 3, [1, 2], 5), bare = Window.of([1], 3, [], 5)
+  expect window.join(Window.of([2], 3, [2, 1], 5)) fails WindowMismatch {}
+  expect bare.join(Window.of([2], 4, [], 5)) fails WindowMismatch {}
+}
+
+expect "{WindowMismatch {}}"
+  == "windows can only be joined if they have the same length, spacings and width"
+
+test "a series can be cut at any two places, and its windows joined in either order" {
+  places: List<Int?> = [3, 1, 4, 1, 5, 9, 2, none, 6, 5, 3, 5, 8, 9, 7, 9, 3, none, 2]
+  width = each(1, 3, 7, 13, 19, 20)
+  second = each(0..=places.size)
+  first = each(0..=second)
+  var left = slide(places[..first], 3, [1, 2], width)
+  var middle = slide(places[first..second], 3, [1, 2], width)
+  right = slide(places[second..], 3, [1, 2], width)
+  if each(true, false) {
+    left.join(middle)
+    left.join(right)
+  } else {
+    middle.join(right)
+    left.join(middle)
+  }
+
+  expect_window(left, places, 3, [1, 2])
+}
+
+type Step = push(Level) | gap | join_after(List<Level>) | join_before(List<Level>) | join_itself
+
+test "any mix of pushes and joins leaves the window of one pass" (
+  steps: [Step; 8],
+  length: ShortLength,
+  spacing: ShortSpacing,
+  width: ShortWidth,
+) {
+  spacings: List<Spacing> = [spacing, 1]
+  var window = Window<Int>.new(length, spacings, width), places = List<Int?>()
+  for step in steps {
+    match step {
+      :push(level) => {
+        window.push(level)
+        places.push(level)
+      }
+      :gap => {
+        window.push_gap()
+        places.push(none)
+      }
+      :join_after(levels) => {
+        window.join(slide(with_gaps(levels), length, spacings, width))
+        places += with_gaps(levels)
+      }
+      :join_before(levels) => {
+        later = replace(edit window, slide(with_gaps(levels), length, spacings, width))
+        window.join(later)
+        places = with_gaps(levels) + places
+      }
+      :join_itself => {
+        window.join(copy window)
+        places = places + places
+      }
+    }
+
+    expect_window(window, places, length, spacings)
+    expect_counts(window.summary(), places.last_items(width))
+  }
+}
+
+// The window of 1, 2, 3, 4 over and over, which each join makes twice as long.
+fn doubled(times: Int) -> Window<Int> {
+  var window = Window.of([1, 2, 3, 4], 3, [1], 5)
+  for _ in 0..times { window.join(copy window) }
+  window
+}
+
+test "a window runs on for more places than a summary can count" {
+  window = doubled(61)
+  expect window.departed == Int.max_value() - 4 and listed(window.tallies[0]) == "012: 2, 201: 1"
+}
+
+test "more departed places than can be counted panic, and don't wrap" {
+  sim.allow_panics(1)
+  expect tasks.isolated(() => doubled(62).departed) fails tasks.StopReport { .. }
+}
