@@ -38,6 +38,47 @@ fn main() {
 [demo/main.stet](demo/main.stet) tells noise, chaos and a sawtooth apart, though all three have the
 same values.
 
+## Watching for a change
+A summary never forgets, so a late change hardly moves it. A window counts only the latest readings.
+
+```stet
+import local/updown { Summary, Window }
+import random
+
+fn main() {
+  var rng = random.new(1)
+  baseline = Summary.of(List.filled_by(50_000, _ => rng.float()), length: 4, spacings: [1])
+
+  var window = Window<F64>.new(length: 4, spacings: [1], width: 2_000)
+  for at in 0..200_000 {
+    // After 100,000 healthy readings, a fault adds a sawtooth to the noise.
+    window.push(rng.float() + if at < 100_000 { 0.0 } else { F64(at % 4) / 4.0 })
+
+    // A score goes through every pattern, so only look at every hundredth reading.
+    if not window.is_full() or at % 100 != 0 { continue }
+
+    // Healthy windows stay below 0.1. A stuck or dead sensor has no distance, and is reported too.
+    distance = window.tallies[0].distance(baseline.tallies[0])
+    if distance is some(near) and near < 0.1 { continue }
+
+    Console.print("changed in {window.departed} to {at}")  // changed in 99301 to 101300
+    return
+  }
+}
+```
+
+**To choose a width,** weigh noise against delay.
+- Chance alone puts a window of noise about `0.4 * sqrt(length! / width)` from its baseline, which
+  is 0.04 above, and some looks give twice that. Four times the width halves it. Set your limit above
+  the most that a long healthy stretch gives, and make the baseline much longer than the window.
+- A change shows in full only once it fills the window, and a brief one is diluted. So keep the width
+  within the shortest change that you want to see.
+- A full window has at most `width - (length - 1) * spacing` groups, and fewer with gaps. `missing()`
+  needs `groups_needed()` without ties, so at length 3 a width below 154 never gives `meaningful`.
+
+**For a window, the risk of a false alarm from `missing()` is for one look, and adds up as it
+slides.** To keep it within one in 100 over 1,000 looks, pass `one_in: 100_000`.
+
 ## Calls
 A `Summary<T>` takes readings. `length` is from 2 to 10, and 3 to 6 is usual.
 
@@ -50,7 +91,20 @@ A `Summary<T>` takes readings. `length` is from 2 to 10, and 3 to 6 is usual.
 | `tallies`, `at_spacing(spacing)` | The `Tally` for each spacing |
 | `readings`, `gaps` | How many of each there were |
 
-A `Tally` has the counts at one spacing.
+A `Window<T>` takes the same readings. Each reading, NaN and marked gap takes one place, and it holds
+the latest `width` places, which is 1 or more. It counts the groups that lie wholly inside it.
+
+| Window | What it does |
+|-|-|
+| `new(length, spacings, width)`, `of(values, length, spacings, width)` | Starts a window, empty or from a list |
+| `push(value)`, `extend(values)`, `push_gap()` | Adds the next places. Once it's full, each pushes out the oldest |
+| `join(later)` | Adds the window of the next chunk. Fails with `WindowMismatch` unless it has the same length, spacings and width |
+| `summary()` | A separate `Summary` of just what it holds, to keep, extend or join |
+| `tallies`, `at_spacing(spacing)` | The `Tally` for each spacing |
+| `readings`, `gaps`, `width`, `is_full()` | How many of each it holds, and whether they add up to its width |
+| `departed` | How many places have left. That's the position of the oldest that it holds, counting from 0 |
+
+A `Tally` has the counts at one spacing. One from a window can be compared with one from a summary.
 
 | Tally | What it gives |
 |-|-|
@@ -68,11 +122,12 @@ A `Pattern` prints as its ranks, so low, high, middle is `021`. It has `ranks()`
 `reversed()`. Passing `count` or `distance` something of another length panics.
 
 ## Why a score is `none`
-Each tally is judged as it stands, so its scores come back once enough untied groups arrive.
+Each tally is judged as it stands, so its scores come back once enough untied groups arrive, or
+enough tied ones leave its window.
 
 | If | Then |
 |-|-|
-| `untied_groups() + tied_groups() == 0` | There are no groups yet, so there's no score at all |
+| `untied_groups() + tied_groups() == 0` | There are no groups, so there's no score at all |
 | `tied_groups() > untied_groups()` | Most groups are tied, and nobody can know how they'd have ranked. So `entropy()`, `entropy_bits()`, `time_asymmetry()` and `distance()` are withheld |
 
 For `distance()`, ask that of both tallies. Nothing is withheld under `ties: :earlier_is_lower`, which
@@ -93,14 +148,22 @@ steps are flat, and `shares()` only if all of them are left out.
 - **"Meaningful" means unlike independent noise,** and not deterministic. A smooth random signal can
   lack patterns too. The risk is for each tally, so raise `one_in` if you look at many spacings.
 
+## What it costs
 Each spacing takes `16 * length!` bytes, and a summary keeps up to `3 * (length - 1)` readings for
 each unit of its widest spacing. On ten million floats, a reading took about 8 ns for each spacing at
 length 3, 26 ns at length 7 and 200 ns at length 10. A tied group takes a little extra, to count its
 flat steps.
 
+A window has the same tallies, and also keeps what it holds: up to two readings' worth of room for
+each reading, since it clears out those that have left in batches, and 8 bytes for each gap. Its
+lists may have as much again to spare. Width that's yet to be filled takes nothing. Once it's full,
+each reading adds a group and removes one, which on average takes the same work at any width: about
+25 ns at length 3, 60 ns at length 7 and 250 ns at length 10. `summary()` copies and recounts all the
+places that it holds, and `join` those of the later window, at 20 to 40 ms a million at length 4.
+
 It's cheap to call `count`, `untied_groups`, `tied_groups` or `groups_needed` after every reading,
-and so is `missing` unless it has patterns to list. A score, a list or a join goes through all the
-`length!` patterns, which takes from 5 ms to most of a second at length 10.
+and so is `missing` unless it has patterns to list. A score, a list or a join of summaries goes
+through all the `length!` patterns, which takes from 5 ms to most of a second at length 10.
 
 ## What's proved
 These are proved for readings of Int, F64 and Text, at every length and spacing, for calls that
