@@ -194,6 +194,12 @@ mean by a group and its ranks.
   you ask to rank ties, one group is enough.
 - Groups with ties make no difference to the shares, nor to an entropy, distance or time asymmetry
   that's given, unless you ask for them.
+- After any pushes, gaps and joins, a window's tallies equal those of a summary of just the latest
+  places that it was given, up to its width. So they answer alike, and what's proved above of a tally
+  holds of those places. Its `readings`, `gaps`, `departed` and `is_full()` are right too.
+- Joined windows have exactly the places, tallies and numbers of one pass. A join fails just when the
+  length, spacings or width differ, and then changes nothing.
+- A window's `summary()` is of just the places that it holds, at the same length and spacings.
 
 These are only tested:
 - The values of `entropy()`, `entropy_bits()`, `distance()` and `time_asymmetry()`, and that they
@@ -202,7 +208,8 @@ These are only tested:
 - That noise raises a false alarm no more than once in 100 times, by trials at lengths 2 to 4.
 - That lists of patterns are in dictionary order with no repeats, and how a pattern prints.
 - Readings of other types.
-- Which calls are cheap after every reading.
+- Which calls are cheap after every reading, and that a window's work for a reading doesn't grow with
+  its width, nor its memory with the places that have left.
 
 Indexes and overflow are checked at run time where they aren't proved. So is the length of what you
 pass to `count` or `distance`.

@@ -1,5 +1,9 @@
 // A queue of places, each of which is a reading or a gap.
 
+part proofs/places
+
+import ./definition { is_head, is_tail, unbroken }
+
 // The readings are kept side by side, so that a tally can read a group where it lies.
 pub type Places<T: Copy + Owned> {
   // The readings, from the earliest to the latest. Those before `start` have left.
@@ -9,11 +13,24 @@ pub type Places<T: Copy + Owned> {
   // last. So there's one more run than there are gaps.
   runs: Deque<Size>,
 }
+  claim @runs.size > 0 and @start + @runs.items().sum() == @values.size
 
-pub fn Places.new() -> Places<T> { Places { values: [], start: 0, runs: Deque.of([0]) } }
+pub fn Places.new() -> Places<T> {
+  claim result.items().size == 0
+
+  Places { values: [], start: 0, runs: Deque.of([0]) }
+}
 
 // Adds a reading, or a gap for none.
 pub fn Places.push(edit self, take place: T?) {
+  claim identical(@items(), (old self).items() + [old place]) by {
+    if old place is some(value) {
+      spread_push((old @values)[@start..], (old @runs).items(), value, @runs.items())
+    } else {
+      spread_push_gap(@values[@start..], (old @runs).items())
+    }
+  }
+
   match take place {
     some(value) => {
       @values.push(value)
@@ -23,8 +40,11 @@ pub fn Places.push(edit self, take place: T?) {
   }
 }
 
-// Drops the earliest place, which there has to be.
+// Drops the earliest place.
 pub fn Places.drop_first(edit self) {
+  proved require @items().size > 0
+  claim identical(@items(), (old self).items()[1..])
+
   if @runs[0] == 0 {
     @runs.pop_front()
     return
@@ -41,19 +61,51 @@ pub fn Places.drop_first(edit self) {
 }
 
 // The readings before the first gap.
-pub fn Places.first_run(self) -> [T] { @values[@start..@start + @runs[0]] }
+pub fn Places.first_run(self) -> [T] {
+  claim is_head(result, @items(), result.size + 1)
+
+  @values[@start..@start + @runs[0]]
+}
 
 // The readings after the last gap.
-pub fn Places.last_run(self) -> [T] { @values[@values.size - @runs[@runs.size - 1]..] }
+pub fn Places.last_run(self) -> [T] {
+  claim is_tail(result, @items(), result.size + 1)
+
+  proof spread_ends_with_last_run(@values[@start..], @runs.items())
+  @values[@values.size - @runs[@runs.size - 1]..]
+}
 
 // Lists the places from the earliest to the latest, with none for each gap.
 pub fn Places.list(self) -> List<T?> {
+  claim identical(result, @items())
+
   var places = List<T?>(), from = @start
   for at, run in @runs {
+    invariant from + @runs.items()[at..].sum() == @values.size and @start <= from
+    invariant identical(
+      @items(),
+      if at == @runs.size {
+        places
+      } else if at == 0 {
+        places + spread(@values[from..], @runs.items())
+      } else {
+        places + [none] + spread(@values[from..], @runs.items()[at..])
+      },
+    )
+
     if at > 0 { places.push(none) }
     for value in @values[from..from + run] { places.push(some(value)) }
     from += run
   }
 
   places
+}
+
+// The places from the earliest to the latest, with none for each gap.
+pub spec fn Places.items(self) -> [T?] { spread(@values[@start..], @runs.items()) }
+
+// Puts a gap after each run of some readings but the last.
+spec fn spread<T: Exact>(values: [T], runs: [Size]) -> [T?] {
+  if runs.size <= 1 or runs[0] > values.size { return unbroken(values) }
+  unbroken(values[..runs[0]]) + [none] + spread(values[runs[0]..], runs[1..])
 }

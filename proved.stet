@@ -5,11 +5,13 @@ import ./definition {
   Feature, are_ordered_alike, as_reading, occurrences, occurrences_alike, occurrences_gap,
 }
 import ./groups { count_ranked, falls_in, groups_of, is_tied, occurrences_have_ranks, rises_in }
-import ./tally { is_balance, meets_risk, steps_are_of_groups, totals_are_groups }
+import ./tally {
+  is_balance, meets_risk, one_tally_per_series, steps_are_of_groups, totals_are_groups,
+}
 
 // Without this import, updown.stet is also proved as a program of its own. That one never makes a
 // Summary of any type, so it reports the proof steps in the generic methods as not proved.
-import ./updown { Length, Odds, Pattern, Spacing, Summary, Tally, Ties }
+import ./updown { Length, Odds, Pattern, Spacing, Summary, Tally, Ties, Width, Window }
 
 // Every group is counted once, as tied or as untied, and nothing else is.
 fn each_group_is_counted_once<T: Ordered + Copy + Owned>(
@@ -236,6 +238,72 @@ fn nothing_spans_a_gap<T: Ordered + Copy + Owned>(
   )
 }
 
+// A window's tallies equal those of any summary of just its latest places, so they give the same
+// answers, and the places before those leave no trace.
+fn a_window_is_its_latest_places<T: Ordered + Copy + Owned>(
+  window: Window<T>,
+  fresh: Summary<T>,
+) -> ProofOnly<Bool> {
+  spec given = window.series.items
+  spec latest = given[max(given.size - window.width, 0)..]
+  spec is_of_latest = identical(fresh.series.items, latest)
+    and fresh.layout() == window.layout().1.map(spacing => (window.layout().0, spacing))
+
+  claim if is_of_latest { result }
+
+  is_full = window.is_full()
+  proof if is_of_latest {
+    prove window.tallies.size == fresh.tallies.size
+    prove every at in 0..window.tallies.size { window.tallies[at] == fresh.tallies[at] } by {
+      one_tally_per_series(window.tallies[at], fresh.tallies[at], latest)
+    }
+  }
+
+  proof_only(
+    window.tallies == fresh.tallies
+      and window.readings == fresh.readings
+      and window.gaps == fresh.gaps
+      and window.departed == given.size - latest.size
+      and is_full == (latest.size == window.width)
+  )
+}
+
+// Joined windows are exactly the window of one pass, and so would go on alike.
+fn joined_windows_match_one_pass<T: Ordered + Copy + Owned>(
+  chunks: [List<T>],
+  length: Length,
+  spacings: [Spacing],
+  width: Width,
+) -> ProofOnly<Bool> {
+  claim succeeds and result
+
+  var joined = Window<T>.new(length, spacings, width), values = List<T>()
+  for chunk in chunks {
+    invariant identical(joined.series.items, values.map(value => as_reading(value)))
+    invariant joined.layout() == (length, spacings, width)
+
+    joined.join(Window.of(chunk, length, spacings, width))
+    values.extend(chunk)
+  }
+
+  one_pass = Window.of(values, length, spacings, width)
+  prove every at in 0..joined.tallies.size { joined.tallies[at] == one_pass.tallies[at] } by {
+    one_tally_per_series(
+      joined.tallies[at],
+      one_pass.tallies[at],
+      joined.series.items[joined.departed..],
+    )
+  }
+
+  proof_only(
+    identical(joined.series.items, one_pass.series.items)
+      and joined.tallies == one_pass.tallies
+      and joined.readings == one_pass.readings
+      and joined.gaps == one_pass.gaps
+      and joined.departed == one_pass.departed
+  )
+}
+
 // A generic function is only proved for the types that it's called with.
 pub fn laws_for_common_types(ints: [Int], floats: [F64], texts: [Text]) {
   laws_for(ints, floats)
@@ -247,6 +315,11 @@ fn laws_for<T: Ordered + Copy + Owned, U: Ordered + Copy + Owned>(values: [T], o
   _ = joining_matches_one_pass([copy values], 3, [1])
   _ = only_order_matters(values, values, 3, [1])
   _ = only_order_matters(values, others, 3, [1])
+  _ = joined_windows_match_one_pass([copy values], 3, [1], 5)
+  var window = Window.of(values, 3, [1], 5)
+  window.push_gap()
+  _ = window.at_spacing(1)
+  _ = a_window_is_its_latest_places(window, window.summary())
   summary = Summary.of(values, 3, [1])
   _ = nothing_spans_a_gap(summary, summary)
   _ = summary.at_spacing(1)

@@ -197,7 +197,7 @@ pub spec fn Summary.layout(self) -> [(Length, Spacing)] {
 }
 
 // Whether the first `done` tallies have caught up with a series, and the rest are as they were.
-spec fn is_updated_up_to<T: Ordered + Exact>(
+internal spec fn is_updated_up_to<T: Ordered + Exact>(
   done: Int,
   tallies: [Tally],
   before: [Tally],

@@ -6,9 +6,9 @@ import ./definition {
   Feature, Shape, factorial, occurrences, occurrences_across, occurrences_cut, unbroken,
 }
 import ./groups {
-  counts_add_up, falls_in, flat_steps_in, groups_are_rankable, groups_of, index_in_range, index_of,
-  is_tied, occurrences_are_groups, pattern_rises, rises_add_up, rises_below_all, rises_in,
-  steps_add_up,
+  counts_add_up, falls_in, flat_steps_are_of_ties, flat_steps_in, groups_are_rankable, groups_of,
+  index_in_range, index_of, is_tied, occurrences_are_groups, pattern_rises, rises_add_up,
+  rises_below_all, rises_in, steps_add_up,
 }
 import ./pattern {
   Length, Pattern, Spacing, count_flat_steps, has_tie, pattern_count, pattern_index,
@@ -80,9 +80,17 @@ internal fn Tally.record<T: Ordered>(edit self, window: [T]) {
   }
 }
 
-// Undoes `record` of the same readings.
-internal fn Tally.forget<T: Ordered>(edit self, stretch: [T]) {
+// Undoes `record` of the same readings, which leaves the counts of the rest of a series.
+internal fn Tally.forget<T: Ordered>(edit self, stretch: [T], rest: ProofOnly<List<T?>>) {
   require stretch.size == @span() + 1
+  proved require every feature: Feature {
+    @recorded(feature)
+      == occurrences(unbroken(stretch), @length, @spacing, feature)
+        + occurrences(rest, @length, @spacing, feature)
+  }
+
+  claim @length == old @length and @spacing == old @spacing
+  claim @is_tally_of(rest)
 
   index = pattern_index(stretch, @length, @spacing)
   if has_tie(stretch, @length, @spacing) {
@@ -94,6 +102,14 @@ internal fn Tally.forget<T: Ordered>(edit self, stretch: [T]) {
     @untied_total -= 1
     if @untied[index] == 0 { @unseen_patterns += 1 }
   }
+
+  prove every at in 0..@tied.size {
+    @tied[at] == occurrences(rest, @length, @spacing, :shape(Shape { index: at, has_tie: true }))
+  }
+
+  prove @flat_steps == occurrences(rest, @length, @spacing, :flat_step)
+  proof counts_add_up(@tied, rest, @length, @spacing, true)
+  proof flat_steps_are_of_ties(rest, @length, @spacing)
 }
 
 // Counts the groups of a run of readings that start before `cut` and end at it or after it.

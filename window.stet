@@ -1,8 +1,11 @@
 // Counts the patterns in the latest places of a series, at several spacings at once.
 
+import ./definition {
+  Feature, as_reading, occurrences, occurrences_drop, occurrences_push, unbroken,
+}
 import ./pattern { Length, Spacing, is_unordered }
 import ./places { Places }
-import ./summary { Summary }
+import ./summary { Series, Summary, is_updated_up_to }
 import ./tally { Tally }
 
 // The most places that a window holds. Every reading, NaN and marked gap takes one.
@@ -22,7 +25,20 @@ pub type Window<T: Ordered + Copy + Owned> {
   pub readonly departed: Int,
   length: Length,
   places: Places<T>,
+  // All the places so far, even those that have left, which only claims can see.
+  pub readonly series: ProofOnly<Series<T>>,
 }
+  // However a window was put together, it holds the latest places, and its counts are just theirs.
+  claim @departed == max(@series.items.size - @width, 0)
+  claim identical(@places.items(), @series.items[@departed..])
+  claim every tally in @tallies {
+    tally.length == @length and tally.is_tally_of(@places.items())
+  }
+  claim every place in @places.items() {
+    if place is some(value) { value == value }
+  }
+  claim @gaps == @places.items().count(place => place is none)
+    and @readings + @gaps == @places.items().size
 
 // The failure of a join whose windows don't count the same groups.
 pub data WindowMismatch {}
@@ -35,6 +51,9 @@ pub WindowMismatch is Shown {
 
 // Returns the window that has slid over a series. Its groups are those of `Summary.of`.
 pub fn Window.of(values: [T], length: Length, spacings: [Spacing], width: Width) -> Window<T> {
+  claim identical(result.series.items, values.map(value => as_reading(value)))
+  claim result.layout() == (length, spacings, width)
+
   var window = Window<T>.new(length, spacings, width)
   window.extend(values)
   window
@@ -42,6 +61,9 @@ pub fn Window.of(values: [T], length: Length, spacings: [Spacing], width: Width)
 
 // Returns a window that holds nothing yet.
 pub fn Window.new(length: Length, spacings: [Spacing], width: Width) -> Window<T> {
+  claim result.series.items.size == 0
+  claim result.layout() == (length, spacings, width)
+
   Window {
     tallies: spacings.map(spacing => Tally.new(length, spacing)),
     width,
@@ -50,81 +72,170 @@ pub fn Window.new(length: Length, spacings: [Spacing], width: Width) -> Window<T
     departed: 0,
     length,
     places: Places<T>.new(),
+    series: proof_only(Series<T> { items: [] }),
   }
 }
 
 // Says whether the next place will push out the oldest.
-pub fn Window.is_full(self) -> Bool { @readings + @gaps == @width }
+pub fn Window.is_full(self) -> Bool {
+  claim result == (@series.items.size >= @width)
+
+  @readings + @gaps == @width
+}
 
 // Adds the next reading. A NaN has no rank, so it's taken as a gap.
 pub fn Window.push(edit self, take value: T) {
+  claim identical(@series.items, old @series.items + [as_reading(old value)])
+  claim @layout() == (old self).layout()
+
   @add(if is_unordered(value) { none } else { some(value) })
 }
 
 // Marks one place where readings are missing. No group has readings from both sides of it.
-pub fn Window.push_gap(edit self) { @add(none) }
+pub fn Window.push_gap(edit self) {
+  claim identical(@series.items, old @series.items + [none])
+  claim @layout() == (old self).layout()
+
+  @add(none)
+}
 
 // Adds the next readings, from the earliest to the latest.
 pub fn Window.extend(edit self, values: [T]) {
+  claim identical(@series.items, old @series.items + values.map(value => as_reading(value)))
+  claim @layout() == (old self).layout()
+
   for value in values { @push(value) }
 }
 
 // Adds the window of the chunk that comes straight after this one, as if all of that chunk had been
 // pushed here. If readings are missing between the two, mark their places with `push_gap` first.
 pub fn Window.join(edit self, later: Window<T>) fails WindowMismatch {
+  claim fails == ((old self).layout() != later.layout())
+  claim if succeeds {
+    identical(@series.items, old @series.items + later.series.items)
+  } else {
+    identical(self, old self)
+  }
+
+  claim @layout() == (old self).layout()
+
   if @length != later.length or @spacings() != later.spacings() or @width != later.width {
     fail WindowMismatch {}
   }
 
-  for place in take later.places.list() { @add(place) }
+  for at, place in take later.places.list() {
+    invariant identical(@series.items, old @series.items + later.places.items()[..at])
+    invariant @layout() == (old self).layout()
+
+    @add(place)
+  }
 
   // If the later window has let any places go, it's full, and has pushed out all that was here.
   @departed += later.departed
+  @series = proof_only(Series<T> { items: old @series.items + later.series.items })
 }
 
 fn Window.spacings(self) -> List<Spacing> { @tallies.map(tally => tally.spacing) }
 
 // Adds a reading, or a gap for none, and pushes out the oldest place if there's no room.
 fn Window.add(edit self, take place: T?) {
+  proved require if place is some(value) { value == value }
+  claim identical(@series.items, old @series.items + [old place])
+  claim @layout() == (old self).layout()
+
   if @is_full() {
-    oldest = @places.first_run()
-    forget_first_groups(edit @tallies, oldest)
-    if oldest.is_empty() { @gaps -= 1 } else { @readings -= 1 }
+    forget_first_groups(edit @tallies, @places)
+    if @places.first_run().is_empty() { @gaps -= 1 } else { @readings -= 1 }
     @places.drop_first()
     @departed += 1
   }
 
+  @series = proof_only(Series<T> { items: @series.items + [place] })
   if place is none { @gaps += 1 } else { @readings += 1 }
   @places.push(place)
-  record_last_groups(edit @tallies, @places.last_run())
+  record_last_groups(edit @tallies, @places)
 }
 
-// Takes out of each tally the group that starts a run of readings, if the run is long enough.
-fn forget_first_groups<T: Ordered>(edit tallies: List<Tally>, run: [T]) {
-  for edit tally in tallies {
-    if tally.span() < run.size { tally.forget(run[..tally.span() + 1]) }
+// Takes out of each tally the group that starts at the earliest place, if there is one.
+fn forget_first_groups<T: Ordered + Copy + Owned>(edit tallies: List<Tally>, places: Places<T>) {
+  spec held = places.items()
+
+  proved require held.size > 0 and every tally in tallies { tally.is_tally_of(held) }
+  claim is_updated_up_to(tallies.size, tallies, old tallies, held[1..])
+
+  run = places.first_run()
+  for at, edit tally in tallies {
+    invariant is_updated_up_to(at, tallies, old tallies, held[1..])
+
+    prove tally.is_tally_of(held)
+    prove every feature: Feature {
+      tally.recorded(feature)
+        == occurrences(held[1..], tally.length, tally.spacing, feature)
+          + if tally.span() < run.size {
+            occurrences(unbroken(run[..tally.span() + 1]), tally.length, tally.spacing, feature)
+          } else {
+            0
+          }
+    } by {
+      occurrences_drop(held, run, tally.length, tally.spacing, feature)
+    }
+
+    if tally.span() < run.size { tally.forget(run[..tally.span() + 1], proof_only(held[1..])) }
+    prove tally.is_tally_of(held[1..])
   }
 }
 
-// Counts in each tally the group that ends a run of readings, if the run is long enough.
-fn record_last_groups<T: Ordered>(edit tallies: List<Tally>, run: [T]) {
-  for edit tally in tallies {
+// Counts in each tally the group that ends at the latest place, if there is one.
+fn record_last_groups<T: Ordered + Copy + Owned>(edit tallies: List<Tally>, places: Places<T>) {
+  spec held = places.items()
+
+  proved require held.size > 0
+    and every tally in tallies { tally.is_tally_of(held[..held.size - 1]) }
+  claim is_updated_up_to(tallies.size, tallies, old tallies, held)
+
+  run = places.last_run()
+  for at, edit tally in tallies {
+    invariant is_updated_up_to(at, tallies, old tallies, held)
+
+    prove tally.is_tally_of(held[..held.size - 1])
     start = run.size - 1 - tally.span()
     if start >= 0 { tally.record(run[start..]) }
+    prove every feature: Feature {
+      tally.recorded(feature) == occurrences(held, tally.length, tally.spacing, feature)
+    } by {
+      if held[held.size - 1] is some(value) {
+        prove identical(held[..held.size - 1] + [some(value)], held)
+        occurrences_push(held[..held.size - 1], value, run, tally.length, tally.spacing, feature)
+      }
+    }
   }
 }
 
 // Returns the counts at a spacing, or none if it isn't one of this window's.
 pub fn Window.at_spacing(self, spacing: Int) -> read Tally? {
+  claim (result is none) == every tally in @tallies { tally.spacing != spacing }
+  claim if result is some(tally) { tally.spacing == spacing and @tallies.has(tally) }
+
   @tallies.first_where(tally => tally.spacing == spacing)
 }
 
 // Returns an ordinary summary of just the places that are held now, which it counts afresh.
 pub fn Window.summary(self) -> Summary<T> {
+  claim identical(result.series.items, @series.items[@departed..])
+  claim result.layout() == @tallies.map(tally => (tally.length, tally.spacing))
+
   var summary = Summary<T>.new(@length, @spacings())
-  for place in @places.list() {
+  for at, place in @places.list() {
+    invariant identical(summary.series.items, @places.items()[..at])
+    invariant summary.layout() == @tallies.map(tally => (tally.length, tally.spacing))
+
     if place is some(value) { summary.push(value) } else { summary.push_gap() }
   }
 
   summary
+}
+
+// The length, spacings and width that a window was given.
+pub spec fn Window.layout(self) -> (Length, [Spacing], Width) {
+  (@length, @tallies.map(tally => tally.spacing), @width)
 }

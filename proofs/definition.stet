@@ -142,3 +142,31 @@ proof fn lehmer_codes_alike<T: Ordered + Exact, U: Ordered + Exact>(
 
   if digits > 0 { lehmer_codes_alike(a, b, length, spacing, digits - 1) }
 }
+
+// The group that leaves with a series' first place, if there is one, is within its head.
+pub proof fn occurrences_drop<T: Ordered + Exact>(
+  series: [T?],
+  head: [T],
+  length: Length,
+  spacing: Spacing,
+  feature: Feature,
+) {
+  spec span = (length - 1) * spacing
+
+  require series.size > 0, is_head(head, series, span + 1)
+
+  claim occurrences(series, length, spacing, feature)
+    == occurrences(series[1..], length, spacing, feature)
+      + if span < head.size {
+        occurrences(unbroken(head[..span + 1]), length, spacing, feature)
+      } else {
+        0
+      }
+
+  end = max(min(head.size, span + 1), 1)
+  occurrences_overlap(series[..1], series[1..end], series[end..], length, spacing, feature)
+  prove identical(series[..1] + series[1..end] + series[end..], series)
+  prove identical(series[1..end] + series[end..], series[1..])
+  prove identical(series[..1] + series[1..end], series[..end])
+  prove if span < head.size { identical(series[..end], unbroken(head[..span + 1])) }
+}

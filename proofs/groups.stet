@@ -299,3 +299,29 @@ proof fn steps_of_group<T: Ordered + Exact>(group: [T?]) {
   claim rises_in(group) + falls_in(group) + flat_steps_in(group) == group.size - 1
   claim rises_in(group) + flat_steps_in(group) == ranked_rises_in(group)
 }
+
+// Only a tied group has flat steps.
+pub proof fn flat_steps_are_of_ties<T: Ordered + Exact>(
+  series: [T?],
+  length: Length,
+  spacing: Spacing,
+) {
+  claim occurrences(series, length, spacing, :flat_step)
+    <= groups_of(series, length, spacing).count(group => is_tied(group)) * (length - 1)
+
+  occurrences_are_groups(series, length, spacing, :flat_step)
+  flat_steps_at_most(groups_of(series, length, spacing), length)
+}
+
+proof fn flat_steps_at_most<T: Ordered + Exact>(groups: [[T?]], length: Length) {
+  require every group in groups { group.size == length }
+  claim groups.sum(group => flat_steps_in(group))
+    <= groups.count(group => is_tied(group)) * (length - 1)
+
+  if groups.size > 0 {
+    flat_steps_at_most(groups[..groups.size - 1], length)
+    last = groups[groups.size - 1]
+    prove flat_steps_in(last) <= length - 1
+    prove if not is_tied(last) { flat_steps_in(last) == 0 }
+  }
+}

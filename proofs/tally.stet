@@ -43,3 +43,25 @@ pub proof fn steps_are_of_groups<T: Ordered + Exact>(tally: Tally, series: [T?])
   rises_below_all(groups, tally.untied.size)
   prove tally.flat_steps == groups.sum(group => flat_steps_in(group))
 }
+
+// The counts of a series leave nothing about a tally open.
+pub proof fn one_tally_per_series<T: Ordered + Exact>(a: Tally, b: Tally, series: [T?]) {
+  require a.length == b.length, a.spacing == b.spacing
+  require a.is_tally_of(series), b.is_tally_of(series)
+  claim a == b
+
+  prove every index in 0..a.untied.size {
+    a.recorded(:shape(Shape { index, has_tie: false }))
+        == b.recorded(:shape(Shape { index, has_tie: false }))
+      and a.untied[index] == b.untied[index]
+  }
+
+  prove every index in 0..a.untied.size {
+    a.recorded(:shape(Shape { index, has_tie: true }))
+        == b.recorded(:shape(Shape { index, has_tie: true }))
+      and a.tied[index] == b.tied[index]
+  }
+
+  prove a.untied == b.untied and a.tied == b.tied
+  prove a.recorded(:flat_step) == b.recorded(:flat_step)
+}
