@@ -253,7 +253,6 @@ fn a_window_is_its_latest_places<T: Ordered + Copy + Owned>(
 
   is_full = window.is_full()
   proof if is_of_latest {
-    prove window.tallies.size == fresh.tallies.size
     prove every at in 0..window.tallies.size { window.tallies[at] == fresh.tallies[at] } by {
       one_tally_per_series(window.tallies[at], fresh.tallies[at], latest)
     }

@@ -125,7 +125,6 @@ pub fn Window.join(edit self, later: Window<T>) fails WindowMismatch {
 
   for at, place in take later.places.list() {
     invariant identical(@series.items, old @series.items + later.places.items()[..at])
-    invariant @layout() == (old self).layout()
 
     @add(place)
   }
@@ -167,7 +166,6 @@ fn forget_first_groups<T: Ordered + Copy + Owned>(edit tallies: List<Tally>, pla
   for at, edit tally in tallies {
     invariant is_updated_up_to(at, tallies, old tallies, held[1..])
 
-    prove tally.is_tally_of(held)
     prove every feature: Feature {
       tally.recorded(feature)
         == occurrences(held[1..], tally.length, tally.spacing, feature)
@@ -181,7 +179,6 @@ fn forget_first_groups<T: Ordered + Copy + Owned>(edit tallies: List<Tally>, pla
     }
 
     if tally.span() < run.size { tally.forget(run[..tally.span() + 1], proof_only(held[1..])) }
-    prove tally.is_tally_of(held[1..])
   }
 }
 
@@ -197,14 +194,12 @@ fn record_last_groups<T: Ordered + Copy + Owned>(edit tallies: List<Tally>, plac
   for at, edit tally in tallies {
     invariant is_updated_up_to(at, tallies, old tallies, held)
 
-    prove tally.is_tally_of(held[..held.size - 1])
     start = run.size - 1 - tally.span()
     if start >= 0 { tally.record(run[start..]) }
     prove every feature: Feature {
       tally.recorded(feature) == occurrences(held, tally.length, tally.spacing, feature)
     } by {
       if held[held.size - 1] is some(value) {
-        prove identical(held[..held.size - 1] + [some(value)], held)
         occurrences_push(held[..held.size - 1], value, run, tally.length, tally.spacing, feature)
       }
     }
@@ -227,7 +222,6 @@ pub fn Window.summary(self) -> Summary<T> {
   var summary = Summary<T>.new(@length, @spacings())
   for at, place in @places.list() {
     invariant identical(summary.series.items, @places.items()[..at])
-    invariant summary.layout() == @tallies.map(tally => (tally.length, tally.spacing))
 
     if place is some(value) { summary.push(value) } else { summary.push_gap() }
   }

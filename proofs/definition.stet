@@ -165,8 +165,4 @@ pub proof fn occurrences_drop<T: Ordered + Exact>(
 
   end = max(min(head.size, span + 1), 1)
   occurrences_overlap(series[..1], series[1..end], series[end..], length, spacing, feature)
-  prove identical(series[..1] + series[1..end] + series[end..], series)
-  prove identical(series[1..end] + series[end..], series[1..])
-  prove identical(series[..1] + series[1..end], series[..end])
-  prove if span < head.size { identical(series[..end], unbroken(head[..span + 1])) }
 }

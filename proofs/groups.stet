@@ -318,10 +318,5 @@ proof fn flat_steps_at_most<T: Ordered + Exact>(groups: [[T?]], length: Length) 
   claim groups.sum(group => flat_steps_in(group))
     <= groups.count(group => is_tied(group)) * (length - 1)
 
-  if groups.size > 0 {
-    flat_steps_at_most(groups[..groups.size - 1], length)
-    last = groups[groups.size - 1]
-    prove flat_steps_in(last) <= length - 1
-    prove if not is_tied(last) { flat_steps_in(last) == 0 }
-  }
+  if groups.size > 0 { flat_steps_at_most(groups[..groups.size - 1], length) }
 }

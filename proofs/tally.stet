@@ -62,6 +62,5 @@ pub proof fn one_tally_per_series<T: Ordered + Exact>(a: Tally, b: Tally, series
       and a.tied[index] == b.tied[index]
   }
 
-  prove a.untied == b.untied and a.tied == b.tied
   prove a.recorded(:flat_step) == b.recorded(:flat_step)
 }
