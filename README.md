@@ -68,9 +68,10 @@ fn main() {
 ```
 
 **To choose a width,** weigh noise against delay.
-- Chance alone puts a window of noise about `0.4 * sqrt(length! / width)` from its baseline, which
-  is 0.04 above, and some looks give twice that. Four times the width halves it. Set your limit above
-  the most that a long healthy stretch gives, and make the baseline much longer than the window.
+- Chance alone puts a window of noise about `0.4 * sqrt(length! / width)` from its baseline. That's
+  0.04 in the example, and some looks give twice as much. Four times the width halves it. Set your
+  limit above the most that a long healthy stretch gives, and use a baseline that's much longer than
+  the window.
 - A change shows in full only once it fills the window, and a brief one is diluted. So keep the width
   within the shortest change that you want to see.
 - A full window has at most `width - (length - 1) * spacing` groups, and fewer with gaps. `missing()`
@@ -92,7 +93,7 @@ A `Summary<T>` takes readings. `length` is from 2 to 10, and 3 to 6 is usual.
 | `readings`, `gaps` | How many of each there were |
 
 A `Window<T>` takes the same readings. Each reading, NaN and marked gap takes one place, and it holds
-the latest `width` places, which is 1 or more. It counts the groups that lie wholly inside it.
+the latest places, up to a `width` of 1 or more. It counts the groups that lie wholly inside it.
 
 | Window | What it does |
 |-|-|
