@@ -1,7 +1,11 @@
 # Notes
 
 ## Open questions about the spec
-None.
+- Should a window take a narrower one that has already let places go? The ticket "Join windows of
+  different widths" says that widths alone are no mismatch. But the wider window would have to hold
+  some of the places that have left, and nobody has them any more. Skipping them would count groups
+  that never occurred, and starting afresh would hold fewer than the latest places up to its width.
+  Either breaks rules 9 and 10, so that one join still fails with `WindowMismatch`.
 
 ## Rules that must always hold
 1. Every group of my readings is counted once, under the pattern that it really has. A window counts
@@ -18,7 +22,9 @@ None.
 9. After any readings, gaps and joins, a window's tallies answer exactly as those of a new summary
    of the latest places that I gave it, up to its width. What has left leaves no trace, however long
    it runs.
-10. Joined windows are exactly the window of one pass.
+10. Joined windows are exactly the window of one pass, at the width of the one that I join onto.
+11. A join never changes the width of either window.
+12. A join that fails changes nothing.
 
 ## Other rules
 - A tied group is counted apart, and is never shared among the patterns that it could have had.
@@ -37,5 +43,7 @@ None.
 - The list of spacings may be empty or have repeats. It gets one tally for each entry.
 - Two summaries with no spacings can be joined even if their lengths differ, since they have no counts.
   Two such windows can't.
+- Windows of any widths can be joined, unless the later one is narrower and has let places go. That
+  fails even if the earlier one is empty or ends with a gap, or if only gaps have left.
 - A summary counts up to 2^56 readings, and panics beyond that.
 - A window counts up to 2^63 - 1 places that have left it, and panics beyond that.
