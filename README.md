@@ -99,7 +99,7 @@ the latest places, up to a `width` of 1 or more. It counts the groups that lie w
 |-|-|
 | `new(length, spacings, width)`, `of(values, length, spacings, width)` | Starts a window, empty or from a list |
 | `push(value)`, `extend(values)`, `push_gap()` | Adds the next places. Once it's full, each pushes out the oldest |
-| `join(later)` | Adds the window of the next chunk. Fails with `WindowMismatch` unless it has the same length, spacings and width |
+| `join(later)` | Adds the window of the next chunk, and keeps its own width. Fails with `WindowMismatch` if the length or spacings differ, or if `later` is narrower and has let places go |
 | `summary()` | A separate `Summary` of just what it holds, to keep, extend or join |
 | `tallies`, `at_spacing(spacing)` | The `Tally` for each spacing |
 | `readings`, `gaps`, `width`, `is_full()` | How many of each it holds, and whether they add up to its width |

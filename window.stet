@@ -40,12 +40,14 @@ pub type Window<T: Ordered + Copy + Owned> {
   claim @gaps == @places.items().count(place => place is none)
     and @readings + @gaps == @places.items().size
 
-// The failure of a join whose windows don't count the same groups.
+// The failure of a join whose windows don't count the same groups, or that needs places which the
+// later window has let go.
 pub data WindowMismatch {}
 
 pub WindowMismatch is Shown {
   fn text(self) -> Text {
-    "windows can only be joined if they have the same length, spacings and width"
+    "windows can only be joined if they have the same length and spacings, "
+      + "and the later one is at least as wide or has let no places go"
   }
 }
 
@@ -109,8 +111,12 @@ pub fn Window.extend(edit self, values: [T]) {
 
 // Adds the window of the chunk that comes straight after this one, as if all of that chunk had been
 // pushed here. If readings are missing between the two, mark their places with `push_gap` first.
+// The later window may have any width, but if it's narrower, it has to hold all of its chunk.
 pub fn Window.join(edit self, later: Window<T>) fails WindowMismatch {
-  claim fails == ((old self).layout() != later.layout())
+  claim fails
+    == ((old self).layout().0 != later.layout().0
+      or (old self).layout().1 != later.layout().1
+      or later.width < min(old @width, later.series.items.size))
   claim if succeeds {
     identical(@series.items, old @series.items + later.series.items)
   } else {
@@ -119,9 +125,10 @@ pub fn Window.join(edit self, later: Window<T>) fails WindowMismatch {
 
   claim @layout() == (old self).layout()
 
-  if @length != later.length or @spacings() != later.spacings() or @width != later.width {
-    fail WindowMismatch {}
-  }
+  if @length != later.length or @spacings() != later.spacings() { fail WindowMismatch {} }
+
+  // This window would have to hold some of the places that have left the later one.
+  if later.width < @width and later.departed > 0 { fail WindowMismatch {} }
 
   for at, place in take later.places.list() {
     invariant identical(@series.items, old @series.items + later.places.items()[..at])
@@ -129,7 +136,8 @@ pub fn Window.join(edit self, later: Window<T>) fails WindowMismatch {
     @add(place)
   }
 
-  // If the later window has let any places go, it's full, and has pushed out all that was here.
+  // If the later window has let any places go, it's full and at least as wide, so it has pushed out
+  // all that was here.
   @departed += later.departed
   @series = proof_only(Series<T> { items: old @series.items + later.series.items })
 }

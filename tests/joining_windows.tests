@@ -19,15 +19,84 @@ test "joined windows are the window of one pass, even if a later one has let pla
   expect_window(window, [4, 7, 9, 10, 6, 11, 3], 3, [1])
 }
 
-test "a join with another length, other spacings or another width fails, and changes nothing" {
+test "a window keeps its width when it takes a wider one" {
+  var window = Window.of([4, 7, 9], 3, [1], 5)
+  window.join(Window.of([10, 6, 11, 3], 3, [1], 100))
+  expect window.is_full() and window.width == 5 and window.departed == 2
+  expect listed(window.tallies[0]) == "102: 1, 120: 2"
+
+  window.join(Window.of([5, 8], 3, [1], 6))
+  expect window.departed == 4 and listed(window.tallies[0]) == "012: 1, 120: 1, 201: 1"
+}
+
+test "a window takes a narrower one that holds all of its chunk, even if that fills it" {
+  var window = Window.of([4, 7, 9, 10], 3, [1], 5)
+  window.join(Window.of([6, 11, 3], 3, [1], 3))
+  expect window.is_full() and window.width == 5 and window.departed == 2
+  expect listed(window.tallies[0]) == "102: 1, 120: 2"
+}
+
+test "an empty window takes the newest places of a wider one, which stays as it was" {
+  wide = Window.of([4, 7, 9, 10, 6, 11, 3], 3, [1], 6)
+  var newest = Window<Int>.new(3, [1], 4)
+  newest.join(wide)
+  expect newest.readings == 4 and newest.departed == 3
+  expect listed(newest.tallies[0]) == "102: 1, 120: 1"
+  expect wide.width == 6 and wide.readings == 6 and wide.departed == 1
+  expect listed(wide.tallies[0]) == "012: 1, 102: 1, 120: 2"
+}
+
+test "a window of another width brings its gaps, and more readings can follow" {
+  var window = Window.of([1.0, 5.0, 2.0, 6.0], 3, [1, 2], 8)
+  window.join(Window.of([3.0, 0.0 / 0.0, 9.0], 3, [1, 2], 4))
+  expect window.readings == 6 and window.gaps == 1 and not window.is_full()
+  expect window.tallies.map(listed) == ["021: 2, 102: 1", "012: 1"]
+
+  window.extend([8.0, 7.0])
+  expect window.departed == 1 and window.tallies.map(listed) == ["021: 1, 102: 1, 210: 1", ""]
+  expect window.tallies[1].tied_groups() == 0
+}
+
+test "width that's yet to be filled costs a join nothing" {
+  huge = each(1_000_000_000_000, Int.max_value())
+  var narrow = Window.of([1, 2], 3, [1], 3), wide = Window.of([1, 2], 3, [1], huge)
+  narrow.join(Window.of([5, 4, 3], 3, [1], huge))
+  expect narrow.departed == 2 and listed(narrow.tallies[0]) == "210: 1"
+
+  wide.join(Window.of([5, 4, 3], 3, [1], 3))
+  expect wide.readings == 5 and wide.departed == 0
+  expect listed(wide.tallies[0]) == "012: 1, 021: 1, 210: 1"
+}
+
+// One pass would hold 2, 9, 3, 4, 5, but the 9 is gone. Without it, 2, 3, 4 would pass for a group.
+test "a narrower window that has let a place go is refused, and changes nothing" {
+  places: List<Int?> = each([1, 2], [], [1, 2, none], [6, 7, 8, 0, 1, 2])
+  var window = slide(places, 3, [1], 5)
+  expect window.join(Window.of([9, 3, 4, 5], 3, [1], 3)) fails WindowMismatch {}
+  expect window.join(slide([none, 3, 4, 5], 3, [1], 3)) fails WindowMismatch {}
+  expect_window(window, places, 3, [1])
+
+  window.join(Window.of([9, 3, 4, 5], 3, [1], 4))
+  expect_window(window, places + [9, 3, 4, 5], 3, [1])
+}
+
+test "another length or spacing is still a mismatch when the widths differ" {
+  var window = Window.of([4, 7, 9], 3, [1], 5)
+  expect window.join(Window.of([10, 6], 4, [1], 6)) fails WindowMismatch {}
+  expect window.join(Window.of([10, 6], 3, [2], 6)) fails WindowMismatch {}
+  expect window.width == 5 and window.readings == 3 and listed(window.tallies[0]) == "012: 1"
+}
+
+test "a join with another length or other spacings fails, and changes nothing" {
   var window = Window.of([4, 7, 9, 10, 6, 11, 3], 3, [1], 5)
-  expect window.join(Window.of([5, 6], 3, [1], 6)) fails WindowMismatch {}
   expect window.join(Window.of([5, 6], 4, [1], 5)) fails WindowMismatch {}
   expect window.join(Window.of([5, 6], 3, [2], 5)) fails WindowMismatch {}
   expect window.join(Window.of([5, 6], 3, [1, 1], 5)) fails WindowMismatch {}
   expect_window(window, [4, 7, 9, 10, 6, 11, 3], 3, [1])
   window.push(0)
   expect_window(window, [4, 7, 9, 10, 6, 11, 3, 0], 3, [1])
+  window.join(Window.of([5, 6], 3, [1], 6))
+  expect_window(window, [4, 7, 9, 10, 6, 11, 3, 0, 5, 6], 3, [1])
 }
 
 test "the order of the spacings matters to a join, and so does the length if there are none" {
@@ -37,7 +106,8 @@ test "the order of the spacings matters to a join, and so does the length if the
 }
 
 expect "{WindowMismatch {}}"
-  == "windows can only be joined if they have the same length, spacings and width"
+  == "windows can only be joined if they have the same length and spacings, "
+    + "and the later one is at least as wide or has let no places go"
 
 test "a series can be cut at any two places, and its windows joined in either order" {
   places: List<Int?> = [3, 1, 4, 1, 5, 9, 2, none, 6, 5, 3, 5, 8, 9, 7, 9, 3, none, 2]
