@@ -168,6 +168,81 @@ test "any mix of pushes and joins leaves the window of one pass" (
   }
 }
 
+// Joins the window of a chunk, which may only be refused if one pass ends with a place that it has
+// lost. Returns whether it was joined.
+fn join_chunk(edit window: Window<Int>, later: Window<Int>, chunk: [Int?]) -> Bool {
+  needed = chunk.last_items(window.width)
+  if needed.size > later.readings + later.gaps {
+    expect window.join(later) fails WindowMismatch {}
+    return false
+  }
+
+  window.join(later)
+  true
+}
+
+test "a series can be cut anywhere, and its windows joined at any two widths" {
+  places: List<Int?> = [3, 1, 4, 1, 5, 9, 2, none, 6, 5, 3, 5, 8]
+  width = each(1..=14)
+  later_width = each(1..=14)
+  cut = each(0..=places.size)
+  var window = slide(places[..cut], 3, [1, 2], width)
+  later = slide(places[cut..], 3, [1, 2], later_width)
+  is_joined = join_chunk(edit window, later, places[cut..])
+  expect window.width == width and later.width == later_width
+  expect_window(window, if is_joined { places } else { places[..cut] }, 3, [1, 2])
+  expect_window(later, places[cut..], 3, [1, 2])
+}
+
+type MixedStep = push(Level) | after(List<Level>, ShortWidth) | before(List<Level>, ShortWidth)
+
+test "any mix of pushes and joins of different widths leaves the window of one pass" (
+  steps: [MixedStep; 8],
+  length: ShortLength,
+  spacing: ShortSpacing,
+  first_width: ShortWidth,
+) {
+  spacings: List<Spacing> = [spacing, 1]
+  var width = first_width, places = List<Int?>()
+  var window = Window<Int>.new(length, spacings, width)
+  for step in steps {
+    match step {
+      :push(level) => {
+        window.push(level)
+        places.push(level)
+      }
+      :after(levels, later_width) => {
+        chunk = with_gaps(levels)
+        later = slide(chunk, length, spacings, later_width)
+        if join_chunk(edit window, later, chunk) { places += chunk }
+      }
+      :before(levels, earlier_width) => {
+        chunk = with_gaps(levels)
+        later = replace(edit window, slide(chunk, length, spacings, earlier_width))
+        places = if join_chunk(edit window, later, places) { chunk + places } else { chunk }
+        width = earlier_width
+      }
+    }
+
+    expect window.width == width
+    expect_window(window, places, length, spacings)
+    expect_counts(window.summary(), places.last_items(width))
+  }
+}
+
+// This runs out of time if a join goes through the places of the window that it's joined onto.
+test "many small chunks can be joined onto both a narrow window and a wide one" {
+  var narrow = Window<Int>.new(3, [1], 5), wide = Window<Int>.new(3, [1], 200_000)
+  for at in 0..300_000 by 3 {
+    chunk = Window.of([at, at + 1, at + 2], 3, [1], 1_000_000_000_000)
+    narrow.join(chunk)
+    wide.join(chunk)
+  }
+
+  expect narrow.departed == 299_995 and listed(narrow.tallies[0]) == "012: 3"
+  expect wide.departed == 100_000 and listed(wide.tallies[0]) == "012: 199998"
+}
+
 // The window of 1, 2, 3, 4 over and over, which each join makes twice as long.
 fn doubled(times: Int) -> Window<Int> {
   var window = Window.of([1, 2, 3, 4], 3, [1], 5)
