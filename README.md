@@ -80,6 +80,28 @@ fn main() {
 **For a window, the risk of a false alarm from `missing()` is for one look, and adds up as it
 slides.** To keep it within one in 100 over 1,000 looks, pass `one_in: 100_000`.
 
+## Looking at the newest places
+Join a wide window onto an empty, narrower one. That keeps its own width, and the wide one stays as
+it was.
+
+```stet
+import local/updown { Window }
+
+fn main() {
+  wide = Window.of([4, 7, 9, 10, 6, 11, 3], length: 3, spacings: [1], width: 6)
+
+  var newest = Window<Int>.new(length: 3, spacings: [1], width: 4)
+  newest.join(wide)
+
+  // It holds 10, 6, 11, 3, and `departed` says where those start in the whole stream.
+  Console.print("{newest.tallies[0].seen()} from {newest.departed}")  // [102, 120] from 3
+}
+```
+
+**To watch a stream at several widths,** build one window of each chunk, as wide as the widest, and
+join it onto them all. A narrower one will do if it holds its whole chunk. But once it has let places
+go, joining it onto a wider window fails with `WindowMismatch`, since that would need those places.
+
 ## Calls
 A `Summary<T>` takes readings. `length` is from 2 to 10, and 3 to 6 is usual.
 
@@ -161,6 +183,7 @@ lists may have as much again to spare. Width that's yet to be filled takes nothi
 each reading adds a group and removes one, which on average takes the same work at any width: about
 25 ns at length 3, 60 ns at length 7 and 250 ns at length 10. `summary()` copies and recounts all the
 places that it holds, and `join` those of the later window, at 20 to 40 ms a million at length 4.
+That's so even for a join that keeps only the newest few.
 
 It's cheap to call `count`, `untied_groups`, `tied_groups` or `groups_needed` after every reading,
 and so is `missing` unless it has patterns to list. A score, a list or a join of summaries goes
