@@ -221,8 +221,9 @@ mean by a group and its ranks.
 - After any pushes, gaps and joins, a window's tallies equal those of a summary of just the latest
   places that it was given, up to its width. So they answer alike, and what's proved above of a tally
   holds of those places. Its `readings`, `gaps`, `departed` and `is_full()` are right too.
-- Joined windows have exactly the places, tallies and numbers of one pass. A join fails just when the
-  length, spacings or width differ, and then changes nothing.
+- Joined windows of any widths have exactly the places, tallies and numbers of one pass, at the width
+  of the one that you join onto. A join changes neither width. It fails just when the length or
+  spacings differ, or the later window is narrower and has let places go, and then changes nothing.
 - A window's `summary()` is of just the places that it holds, at the same length and spacings.
 
 These are only tested:
@@ -233,7 +234,8 @@ These are only tested:
 - That lists of patterns are in dictionary order with no repeats, and how a pattern prints.
 - Readings of other types.
 - Which calls are cheap after every reading, and that a window's work for a reading doesn't grow with
-  its width, nor its memory with the places that have left.
+  its width, nor its memory with the places that have left. Nor does a join's work grow with width
+  that's yet to be filled.
 
 Indexes and overflow are checked at run time where they aren't proved. So is the length of what you
 pass to `count` or `distance`.

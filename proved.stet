@@ -267,21 +267,23 @@ fn a_window_is_its_latest_places<T: Ordered + Copy + Owned>(
   )
 }
 
-// Joined windows are exactly the window of one pass, and so would go on alike.
+// Joined windows are exactly the window of one pass, and so would go on alike. Each chunk's window
+// has a width of its own. A join is never refused if that holds all that one pass would keep of it.
 fn joined_windows_match_one_pass<T: Ordered + Copy + Owned>(
-  chunks: [List<T>],
+  chunks: [(List<T>, Width)],
   length: Length,
   spacings: [Spacing],
   width: Width,
 ) -> ProofOnly<Bool> {
-  claim succeeds and result
+  claim if succeeds { result }
+  claim if chunks.all(chunk => chunk.1 >= width or chunk.1 >= chunk.0.size) { succeeds }
 
   var joined = Window<T>.new(length, spacings, width), values = List<T>()
-  for chunk in chunks {
+  for (chunk, chunk_width) in chunks {
     invariant identical(joined.series.items, values.map(value => as_reading(value)))
     invariant joined.layout() == (length, spacings, width)
 
-    joined.join(Window.of(chunk, length, spacings, width))
+    joined.join(Window.of(chunk, length, spacings, chunk_width))
     values.extend(chunk)
   }
 
@@ -296,6 +298,7 @@ fn joined_windows_match_one_pass<T: Ordered + Copy + Owned>(
 
   proof_only(
     identical(joined.series.items, one_pass.series.items)
+      and joined.width == width
       and joined.tallies == one_pass.tallies
       and joined.readings == one_pass.readings
       and joined.gaps == one_pass.gaps
@@ -314,7 +317,7 @@ fn laws_for<T: Ordered + Copy + Owned, U: Ordered + Copy + Owned>(values: [T], o
   _ = joining_matches_one_pass([copy values], 3, [1])
   _ = only_order_matters(values, values, 3, [1])
   _ = only_order_matters(values, others, 3, [1])
-  _ = joined_windows_match_one_pass([copy values], 3, [1], 5)
+  _ = joined_windows_match_one_pass([(copy values, 6)], 3, [1], 5)
   var window = Window.of(values, 3, [1], 5)
   window.push_gap()
   _ = window.at_spacing(1)
