@@ -190,9 +190,9 @@ and so is `missing` unless it has patterns to list. A score, a list or a join of
 through all the `length!` patterns, which takes from 5 ms to most of a second at length 10.
 
 ## What's proved
-These are proved for readings of Int, F64 and Text, at every length and spacing, for calls that
-return. The laws are in [proved.stet](proved.stet), and [groups.stet](groups.stet) says what they
-mean by a group and its ranks.
+These are proved for readings of Int, F64 and Text, at every length and spacing. The laws are in
+[proved.stet](proved.stet), and [groups.stet](groups.stet) says what they mean by a group and its
+ranks.
 - After any pushes, gaps and joins, a pattern's count is the number of groups in the whole series
   that really have its ranks and have no gap along them. Groups with equal readings are left out,
   unless you ask for them.
@@ -200,30 +200,31 @@ mean by a group and its ranks.
   match. `seen()` has just the patterns that a group without ties has had.
 - `Pattern.like` gives the pattern that has its example's ranks, `reversed()` reverses the ranks,
   and `rises()` counts their upward steps.
-- Joined chunks give exactly the counts of one pass. A join fails only on a mismatch, and then
-  changes nothing.
+- Joined summaries give exactly the counts of one pass. Their join fails only if the tallies' lengths
+  or spacings differ, and then changes nothing.
 - A strictly increasing transformation changes no count. That's proved within each type, and from
   Int to F64, F64 to Text and Text to Int. Rounding that merges two values isn't one.
 - The counts of a series with a gap are just those of its two sides.
-- A pattern is reported as meaningfully missing exactly when there are `groups_needed()` groups
-  without ties, and none of them has it. That's at least five groups for each pattern, and enough to
-  meet the bound in [missing.stet](missing.stet) for your `one_in`. The proof stops at that bound:
-  that it limits the chance of a false alarm is argued there by hand.
+- A pattern is reported as meaningfully missing exactly when there are at least `groups_needed()`
+  groups without ties, and none of them has it. That's five or more groups for each pattern, and
+  enough to meet the formula in [missing.stet](missing.stet) for your `one_in`. The chance of a false
+  alarm isn't proved. That file argues by hand that the formula limits it.
 - `rise_balance()` is the real rises less the real falls, over their sum, in all the groups, after
   any pushes, gaps and joins. A flat step is neither, and the balance is `none` just when no step
   rises or falls.
 - Each of the `shares()` is its count over the total.
-- Entropy, bits and time asymmetry are given exactly when there's a group and at most half of the
-  groups are tied, and distance when that's so of both tallies. For an entropy or a distance that
-  you ask to rank ties, one group is enough.
-- Groups with ties make no difference to the shares, nor to an entropy, distance or time asymmetry
-  that's given, unless you ask for them.
+- Entropy, distance and time asymmetry are `none` just when a tally has no groups, or most of its
+  groups are tied. For distance, that's either tally. If you ask to rank ties, entropy and distance
+  are `none` just when there are no groups.
+- Unless you ask to rank ties, the shares, entropy, distance and time asymmetry are worked out from
+  the untied groups alone. Finer readings, with fewer ties, might have scored differently.
 - After any pushes, gaps and joins, a window's tallies equal those of a summary of just the latest
   places that it was given, up to its width. So they answer alike, and what's proved above of a tally
   holds of those places. Its `readings`, `gaps`, `departed` and `is_full()` are right too.
-- Joined windows of any widths have exactly the places, tallies and numbers of one pass, at the width
-  of the one that you join onto. A join changes neither width. It fails just when the length or
-  spacings differ, or the later window is narrower and has let places go, and then changes nothing.
+- After a join, a window is just as if you had pushed the later window's whole chunk into it. Neither
+  window's width changes.
+- A join of windows fails just when the length or spacings differ, or the later one is narrower and
+  has let places go. It then changes nothing.
 - A window's `summary()` is of just the places that it holds, at the same length and spacings.
 
 These are only tested:
@@ -237,5 +238,6 @@ These are only tested:
   its width, nor its memory with the places that have left. Nor does a join's work grow with width
   that's yet to be filled.
 
-Indexes and overflow are checked at run time where they aren't proved. So is the length of what you
-pass to `count` or `distance`.
+The proofs are about calls that return, so they don't rule out a panic. Indexes and overflow are
+checked at run time where they aren't proved. So is the length of what you pass to `count` or
+`distance`.
