@@ -102,6 +102,19 @@ fn main() {
 join it onto them all. A narrower one will do if it holds its whole chunk. But once it has let places
 go, joining it onto a wider window fails with `WindowMismatch`, since that would need those places.
 
+## Types of reading
+Your program's release proves this package's claims again, for the type of reading that you use. That
+adds up to a minute for each type, the first time. These types are known to release, in a summary or
+a window:
+
+| Kind | Known to release |
+|-|-|
+| Numbers | `Int`, `u8`, `i128`, `F32`, `F64`, `Decimal(2)`, `Int where 0 <= it <= 15` |
+| Other simple values | `Text`, `Char`, `Bool`, `Duration`, `Moment` |
+| Tuples and arrays | `(Int, F64)`, `(Text, List<F64>)`, `[F64; 3]` |
+| Lists | `List<Int>`, `List<Text>`, `List<F32>`, `List<F64>`, `List<(Int, F64)>`, `List<List<F64>>` |
+| Shared and boxed values | `Frozen<Text>`, `Frozen<F64>`, `Frozen<List<Int>>`, `Frozen<List<F64>>`, `Box<Text>` |
+
 ## Calls
 A `Summary<T>` takes readings. `length` is from 2 to 10, and 3 to 6 is usual.
 
