@@ -25,6 +25,8 @@
 10. Joined windows are exactly the window of one pass, at the width of the one that I join onto.
 11. A join never changes the width of either window.
 12. A join that fails changes nothing.
+13. If README.md says that a type of reading releases, a program that adds the package and uses that
+    type does release, with a summary or a window.
 
 ## Other rules
 - A tied group is counted apart, and is never shared among the patterns that it could have had.
@@ -35,6 +37,7 @@
 - A wide spacing never steps over a gap, even if none of the group's own readings is missing.
 - `<` is the only way to compare readings, so a type that only has a `compare` method, such as
   `big.Integer`, can't be a reading.
+- In a caller's claims, `series` holds each value inside a `Reading`, as its field `value`.
 - A join takes the caller's word that its chunks are adjacent and in order.
 - Gaps in a row each add one to `gaps`, as do gaps at either end.
 - An infinity is an ordinary reading, and 0.0 ties with -0.0.

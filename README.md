@@ -115,6 +115,31 @@ a window:
 | Lists | `List<Int>`, `List<Text>`, `List<F32>`, `List<F64>`, `List<(Int, F64)>`, `List<List<F64>>` |
 | Shared and boxed values | `Frozen<Text>`, `Frozen<F64>`, `Frozen<List<Int>>`, `Frozen<List<F64>>`, `Box<Text>` |
 
+Records that say `is Ordered` released too, including one with a `where` and one that holds a list of
+itself. No ordered type is known to fail, but the others haven't been tried.
+
+**If a release stops at a claim in `deps/local.updown`,** pass a type from the table in place of
+yours. Any stand-in with the same order gives the same counts. That also suits a type with no `<`.
+Wrapping yours in a record isn't likely to help, since the package already does that.
+
+```stet
+import local/updown { Summary }
+
+data Sample { gear: Int, speed: F64 }
+
+fn main() {
+  samples = [
+    Sample { gear: 1, speed: 9.0 },
+    Sample { gear: 2, speed: 4.0 },
+    Sample { gear: 2, speed: 3.0 },
+  ]
+
+  // These rank by gear, and then by speed.
+  stand_ins = samples.map(sample => (sample.gear, sample.speed))
+  Console.print("{Summary.of(stand_ins, length: 3, spacings: [1]).tallies[0].seen()}")  // [021]
+}
+```
+
 ## Calls
 A `Summary<T>` takes readings. `length` is from 2 to 10, and 3 to 6 is usual.
 
@@ -246,7 +271,8 @@ These are only tested:
   sorting, and with Bandt and Pompe's example, cases worked by hand and their symmetries.
 - That noise raises a false alarm no more than once in 100 times, by trials at lengths 2 to 4.
 - That lists of patterns are in dictionary order with no repeats, and how a pattern prints.
-- Readings of other types.
+- Readings of other types, and that the types under "Types of reading" release. Run
+  [slow/release_types.sh](slow/release_types.sh) to try them all.
 - Which calls are cheap after every reading, and that a window's work for a reading doesn't grow with
   its width, nor its memory with the places that have left. Nor does a join's work grow with width
   that's yet to be filled.

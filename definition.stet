@@ -3,6 +3,7 @@
 part proofs/definition
 
 import ./pattern { Length, Spacing }
+import ./reading { Reading }
 
 // The pattern that a group is counted under, and whether it has a tie.
 pub data Shape { index: Int, has_tie: Bool }
@@ -110,8 +111,9 @@ pub spec fn occurrences_across<T: Ordered + Exact>(
 }
 
 // What a value adds to a series. A NaN is a gap.
-pub spec fn as_reading<T: Ordered + Exact>(value: T) -> T? {
-  if value == value { some(value) } else { none }
+pub spec fn as_reading<T: Ordered>(value: T) -> Reading<T>? {
+  reading = Reading { value }
+  if reading == reading { some(reading) } else { none }
 }
 
 // Whether a series starts with `head`, which goes on for `reach` readings, to a gap or to the end.

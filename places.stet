@@ -106,6 +106,8 @@ pub spec fn Places.items(self) -> [T?] { spread(@values[@start..], @runs.items()
 
 // Puts a gap after each run of some readings but the last.
 spec fn spread<T: Exact>(values: [T], runs: [Size]) -> [T?] {
+  decreases runs.size
+
   if runs.size <= 1 or runs[0] > values.size { return unbroken(values) }
   unbroken(values[..runs[0]]) + [none] + spread(values[runs[0]..], runs[1..])
 }

@@ -5,6 +5,7 @@ import ./definition {
   Feature, are_ordered_alike, as_reading, occurrences, occurrences_alike, occurrences_gap,
 }
 import ./groups { count_ranked, falls_in, groups_of, is_tied, occurrences_have_ranks, rises_in }
+import ./reading { Reading }
 import ./tally {
   is_balance, meets_risk, one_tally_per_series, steps_are_of_groups, totals_are_groups,
 }
@@ -12,6 +13,20 @@ import ./tally {
 // Without this import, updown.stet is also proved as a program of its own. That one never makes a
 // Summary of any type, so it reports the proof steps in the generic methods as not proved.
 import ./updown { Length, Odds, Pattern, Spacing, Summary, Tally, Ties, Width, Window }
+
+// The laws below rank the readings in a series. Each of those holds the value that the caller gave,
+// and ranks just as that does. Only a value that isn't equal to itself becomes a gap.
+fn readings_rank_as_their_values<T: Ordered + Copy + Owned>(a: T, b: T) -> ProofOnly<Bool> {
+  claim result
+
+  first = Reading { value: a }
+  second = Reading { value: b }
+  proof_only(
+    identical(as_reading(a), if a == a { some(first) } else { none })
+      and (first == second) == (a == b)
+      and (first < second) == (a < b)
+  )
+}
 
 // Every group is counted once, as tied or as untied, and nothing else is.
 fn each_group_is_counted_once<T: Ordered + Copy + Owned>(
@@ -314,6 +329,7 @@ pub fn laws_for_common_types(ints: [Int], floats: [F64], texts: [Text]) {
 }
 
 fn laws_for<T: Ordered + Copy + Owned, U: Ordered + Copy + Owned>(values: [T], others: [U]) {
+  for value in values { _ = readings_rank_as_their_values(value, values[0]) }
   _ = joining_matches_one_pass([copy values], 3, [1])
   _ = only_order_matters(values, values, 3, [1])
   _ = only_order_matters(values, others, 3, [1])

@@ -4,6 +4,7 @@ import ./definition {
   Feature, as_reading, is_head, is_tail, occurrences, occurrences_join, occurrences_push,
 }
 import ./pattern { Length, Spacing, is_unordered }
+import ./reading { Reading }
 import ./tally { Tally }
 
 // The pattern counts of a series. Its size depends on the length and spacings of the groups, and
@@ -18,9 +19,9 @@ pub type Summary<T: Ordered + Copy + Owned> {
   // The widest span of any group.
   reach: Size,
   // The earliest readings, up to `reach` of them or the first gap, which a join needs.
-  head: List<T>,
+  head: List<Reading<T>>,
   // The latest readings since the last gap, which groups that are still to come may need.
-  tail: List<T>,
+  tail: List<Reading<T>>,
   // All the readings and gaps so far, which only claims can see.
   pub readonly series: ProofOnly<Series<T>>,
 }
@@ -79,12 +80,14 @@ pub fn Summary.push(edit self, take value: T) {
   claim identical(@series.items, old @series.items + [as_reading(old value)])
   claim @layout() == (old self).layout()
 
-  if is_unordered(value) { return @push_gap() }
+  reading = Reading { value }
+  if is_unordered(reading) { return @push_gap() }
 
-  @series = proof_only(Series<T> { items: @series.items + [some(value)] })
+  @series = proof_only(Series<T> { items: @series.items + [some(reading)] })
   @readings += 1
-  if @gaps == 0 and @head.size < @reach { @head.push(value) }
-  @tail.push(value)
+  if @gaps == 0 and @head.size < @reach { @head.push(reading) }
+  spec latest = reading
+  @tail.push(reading)
   prove is_tail(@tail, @series.items, @reach + 1)
   for at, edit tally in @tallies {
     invariant is_updated_up_to(at, @tallies, old @tallies, @series.items)
@@ -94,7 +97,7 @@ pub fn Summary.push(edit self, take value: T) {
     prove every feature: Feature {
       tally.recorded(feature) == occurrences(@series.items, tally.length, tally.spacing, feature)
     } by {
-      occurrences_push(old @series.items, old value, @tail, tally.length, tally.spacing, feature)
+      occurrences_push(old @series.items, latest, @tail, tally.length, tally.spacing, feature)
     }
   }
 
@@ -189,7 +192,7 @@ fn forget_old<T>(edit tail: List<T>, reach: Size) {
 }
 
 // Readings in the order that they came, with none for each gap.
-pub spec data Series<T: Exact> { items: List<T?> }
+pub spec data Series<T: Ordered> { items: List<Reading<T>?> }
 
 // The length and spacing of each tally.
 pub spec fn Summary.layout(self) -> [(Length, Spacing)] {

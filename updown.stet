@@ -4,6 +4,7 @@
 pub module
 
 import ./pattern
+import ./reading
 import ./summary
 import ./tally
 import ./window
@@ -21,5 +22,6 @@ pub type WindowMismatch = window.WindowMismatch
 pub type Missing = tally.Missing
 pub type Odds = tally.Odds
 
-// This is only for claims.
-pub type Series<T> = summary.Series<T>
+// These are only for claims.
+pub type Series<T: Ordered> = summary.Series<T>
+pub type Reading<T: Ordered> = reading.Reading<T>

@@ -5,6 +5,7 @@ import ./definition {
 }
 import ./pattern { Length, Spacing, is_unordered }
 import ./places { Places }
+import ./reading { Reading }
 import ./summary { Series, Summary, is_updated_up_to }
 import ./tally { Tally }
 
@@ -24,7 +25,7 @@ pub type Window<T: Ordered + Copy + Owned> {
   // The number of places that have left, which is the position of the earliest that it holds.
   pub readonly departed: Int,
   length: Length,
-  places: Places<T>,
+  places: Places<Reading<T>>,
   // All the places so far, even those that have left, which only claims can see.
   pub readonly series: ProofOnly<Series<T>>,
 }
@@ -73,7 +74,7 @@ pub fn Window.new(length: Length, spacings: [Spacing], width: Width) -> Window<T
     gaps: 0,
     departed: 0,
     length,
-    places: Places<T>.new(),
+    places: Places<Reading<T>>.new(),
     series: proof_only(Series<T> { items: [] }),
   }
 }
@@ -90,7 +91,8 @@ pub fn Window.push(edit self, take value: T) {
   claim identical(@series.items, old @series.items + [as_reading(old value)])
   claim @layout() == (old self).layout()
 
-  @add(if is_unordered(value) { none } else { some(value) })
+  reading = Reading { value }
+  @add(if is_unordered(reading) { none } else { some(reading) })
 }
 
 // Marks one place where readings are missing. No group has readings from both sides of it.
@@ -145,7 +147,7 @@ pub fn Window.join(edit self, later: Window<T>) fails WindowMismatch {
 fn Window.spacings(self) -> List<Spacing> { @tallies.map(tally => tally.spacing) }
 
 // Adds a reading, or a gap for none, and pushes out the oldest place if there's no room.
-fn Window.add(edit self, take place: T?) {
+fn Window.add(edit self, take place: Reading<T>?) {
   proved require if place is some(value) { value == value }
   claim identical(@series.items, old @series.items + [old place])
   claim @layout() == (old self).layout()
@@ -231,7 +233,7 @@ pub fn Window.summary(self) -> Summary<T> {
   for at, place in @places.list() {
     invariant identical(summary.series.items, @places.items()[..at])
 
-    if place is some(value) { summary.push(value) } else { summary.push_gap() }
+    if place is some(reading) { summary.push(reading.value) } else { summary.push_gap() }
   }
 
   summary
