@@ -46,6 +46,20 @@ test "an empty window takes the newest places of a wider one, which stays as it 
   expect listed(wide.tallies[0]) == "012: 1, 102: 1, 120: 2"
 }
 
+test "a join may keep the later window's places from just after a gap, from the gap, or all" {
+  (width, readings, gaps, departed, counts) = each(
+    (7, 6, 1, 5, "021: 1, 210: 1"),
+    (8, 6, 2, 4, "021: 1, 210: 1"),
+    (11, 9, 2, 1, "021: 1, 201: 1, 210: 1"),
+  )
+
+  nan = 0.0 / 0.0
+  var window = Window.of([4.0, 7.0], 3, [1], width)
+  window.join(Window.of([1.0, 5.0, nan, 2.0, 6.0, 3.0, nan, 9.0, 8.0, 7.0], 3, [1], 10))
+  expect window.readings == readings and window.gaps == gaps and window.departed == departed
+  expect listed(window.tallies[0]) == counts
+}
+
 test "a window of another width brings its gaps, and more readings can follow" {
   var window = Window.of([1.0, 5.0, 2.0, 6.0], 3, [1, 2], 8)
   window.join(Window.of([3.0, 0.0 / 0.0, 9.0], 3, [1, 2], 4))
