@@ -27,6 +27,9 @@
 12. A join that fails changes nothing.
 13. If README.md says that a type of reading releases, a program that adds the package and uses that
     type does release, with a summary or a window.
+14. Looking at the newest few places takes no longer when the window that I look into holds more. A
+    join's work may grow with the places that it takes from the later window and keeps, but not with
+    that window's older readings or gaps, nor with width that's yet to be filled.
 
 ## Other rules
 - A tied group is counted apart, and is never shared among the patterns that it could have had.

@@ -82,7 +82,7 @@ slides.** To keep it within one in 100 over 1,000 looks, pass `one_in: 100_000`.
 
 ## Looking at the newest places
 Join a wide window onto an empty, narrower one. That keeps its own width, and the wide one stays as
-it was.
+it was. A look only goes through the places that it keeps, however many the wide one holds.
 
 ```stet
 import local/updown { Window }
@@ -220,8 +220,9 @@ each reading, since it clears out those that have left in batches, and 8 bytes f
 lists may have as much again to spare. Width that's yet to be filled takes nothing. Once it's full,
 each reading adds a group and removes one, which on average takes the same work at any width: about
 25 ns at length 3, 60 ns at length 7 and 250 ns at length 10. `summary()` copies and recounts all the
-places that it holds, and `join` those of the later window, at 20 to 40 ms a million at length 4.
-That's so even for a join that keeps only the newest few.
+places that it holds, and `join` just those that it keeps of the later window's, at 20 to 40 ms a
+million at length 4. A look at the newest 100 places takes about 5 µs at length 3. At a great length,
+most of a look's cost is in making the empty window's tallies.
 
 It's cheap to call `count`, `untied_groups`, `tied_groups` or `groups_needed` after every reading,
 and so is `missing` unless it has patterns to list. A score, a list or a join of summaries goes
@@ -275,7 +276,7 @@ These are only tested:
   [slow/release_types.sh](slow/release_types.sh) to try them all.
 - Which calls are cheap after every reading, and that a window's work for a reading doesn't grow with
   its width, nor its memory with the places that have left. Nor does a join's work grow with width
-  that's yet to be filled.
+  that's yet to be filled, or with the later window's places that it doesn't keep.
 
 The proofs are about calls that return, so they don't rule out a panic. Indexes and overflow are
 checked at run time where they aren't proved. So is the length of what you pass to `count` or

@@ -75,27 +75,35 @@ pub fn Places.last_run(self) -> [T] {
   @values[@values.size - @runs[@runs.size - 1]..]
 }
 
-// Lists the places from the earliest to the latest, with none for each gap.
-pub fn Places.list(self) -> List<T?> {
-  claim identical(result, @items())
+// Lists the latest `count` places, with none for each gap, so that popping them gives them in
+// order. It works back from the latest, and so never looks at an older one.
+pub fn Places.latest_first(self, count: Size) -> List<T?> {
+  proved require count <= @items().size
+  claim identical(result.reversed(), @items()[@items().size - count..])
 
-  var places = List<T?>(), from = @start
-  for at, run in @runs {
-    invariant from + @runs.items()[at..].sum() == @values.size and @start <= from
+  var places = List<T?>(), end = @values.size
+  places.reserve(count)
+  for at in reverse 0..@runs.size {
+    invariant at > 0 and places.size <= count
+    invariant @start + @runs.items()[..at].sum() == end <= @values.size
     invariant identical(
       @items(),
-      if at == @runs.size {
-        places
-      } else if at == 0 {
-        places + spread(@values[from..], @runs.items())
-      } else {
-        places + [none] + spread(@values[from..], @runs.items()[at..])
-      },
+      spread(@values[@start..end], @runs.items()[..at]) + places.reversed(),
     )
 
-    if at > 0 { places.push(none) }
-    for value in @values[from..from + run] { places.push(some(value)) }
-    from += run
+    proof spread_splits_at_last_run(@values[@start..end], @runs.items()[..at + 1])
+    spec later = places.reversed()
+    run = @runs[at]
+    wanted = @values[end - min(run, count - places.size)..end]
+    for from, value in reverse wanted {
+      invariant identical(places.reversed(), unbroken(wanted[from..]) + later)
+
+      places.push(some(value))
+    }
+
+    if places.size == count { break }
+    places.push(none)
+    end -= run
   }
 
   places

@@ -19,7 +19,10 @@ test "a queue of places matches a plain list" (steps: [Step]) {
     }
 
     runs = expected.split_where(place => place is none).map(run => run.filter_map(place => place))
-    expect places.list() == expected
+    for count in 0..=expected.size {
+      expect places.latest_first(count) == expected.last_items(count).reversed()
+    }
+
     expect places.first_run() == runs[0] and places.last_run() == runs[runs.size - 1]
   }
 }

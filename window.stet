@@ -114,6 +114,7 @@ pub fn Window.extend(edit self, values: [T]) {
 // Adds the window of the chunk that comes straight after this one, as if all of that chunk had been
 // pushed here. If readings are missing between the two, mark their places with `push_gap` first.
 // The later window may have any width, but if it's narrower, it has to hold all of its chunk.
+// The work only grows with the later window's places that are kept.
 pub fn Window.join(edit self, later: Window<T>) fails WindowMismatch {
   claim fails
     == ((old self).layout().0 != later.layout().0
@@ -132,15 +133,22 @@ pub fn Window.join(edit self, later: Window<T>) fails WindowMismatch {
   // This window would have to hold some of the places that have left the later one.
   if later.width < @width and later.departed > 0 { fail WindowMismatch {} }
 
-  for at, place in take later.places.list() {
-    invariant identical(@series.items, old @series.items + later.places.items()[..at])
+  // Any more of the later window's places than fit here would only be pushed out again.
+  held = later.readings + later.gaps
+  skipped = max(held - @width, 0)
+  var kept = later.places.latest_first(held - skipped)
+  while kept.pop() is some(place) {
+    invariant identical(
+      @series.items + kept.reversed(),
+      old @series.items + later.places.items()[skipped..],
+    )
 
     @add(place)
   }
 
-  // If the later window has let any places go, it's full and at least as wide, so it has pushed out
-  // all that was here.
-  @departed += later.departed
+  // If any places were let go or skipped, the rest have filled this width, and so pushed out all
+  // that was here.
+  @departed += later.departed + skipped
   @series = proof_only(Series<T> { items: old @series.items + later.series.items })
 }
 
@@ -230,8 +238,9 @@ pub fn Window.summary(self) -> Summary<T> {
   claim result.layout() == @tallies.map(tally => (tally.length, tally.spacing))
 
   var summary = Summary<T>.new(@length, @spacings())
-  for at, place in @places.list() {
-    invariant identical(summary.series.items, @places.items()[..at])
+  var places = @places.latest_first(@readings + @gaps)
+  while places.pop() is some(place) {
+    invariant identical(summary.series.items + places.reversed(), @places.items())
 
     if place is some(reading) { summary.push(reading.value) } else { summary.push_gap() }
   }

@@ -32,3 +32,22 @@ proof fn spread_ends_with_last_run<T: Exact>(values: [T], runs: [Size]) {
 
   if runs.size > 1 { spread_ends_with_last_run(values[runs[0]..], runs[1..]) }
 }
+
+proof fn spread_splits_at_last_run<T: Exact>(values: [T], runs: [Size]) {
+  spec cut = values.size - runs[runs.size - 1]
+
+  require runs.size > 0, runs.sum() == values.size
+  decreases runs.size
+
+  claim 0 <= cut
+    and identical(
+      spread(values, runs),
+      if runs.size == 1 {
+        unbroken(values)
+      } else {
+        spread(values[..cut], runs[..runs.size - 1]) + [none] + unbroken(values[cut..])
+      },
+    )
+
+  if runs.size > 1 { spread_splits_at_last_run(values[runs[0]..], runs[1..]) }
+}
