@@ -1,12 +1,5 @@
 # Notes
 
-## Open questions about the spec
-- Should a window take a narrower one that has already let places go? The ticket "Join windows of
-  different widths" says that widths alone are no mismatch. But the wider window would have to hold
-  some of the places that have left, and nobody has them any more. Skipping them would count groups
-  that never occurred, and starting afresh would hold fewer than the latest places up to its width.
-  Either breaks rules 9 and 10, so that one join still fails with `WindowMismatch`.
-
 ## Rules that must always hold
 1. Every group of my readings is counted once, under the pattern that it really has. A window counts
    it for just as long as it lies wholly inside.

@@ -94,6 +94,13 @@ test "a narrower window that has let a place go is refused, and changes nothing"
   expect_window(window, places + [9, 3, 4, 5], 3, [1])
 }
 
+test "even an empty window refuses a narrower one that has let a place go" {
+  var window = Window<Int>.new(3, [1], 5)
+  expect window.join(Window.of([10, 6, 11, 3], 3, [1], 3)) fails WindowMismatch {}
+  expect window.readings == 0 and window.gaps == 0 and window.departed == 0
+  expect_window(window, [], 3, [1])
+}
+
 test "another length or spacing is still a mismatch when the widths differ" {
   var window = Window.of([4, 7, 9], 3, [1], 5)
   expect window.join(Window.of([10, 6], 4, [1], 6)) fails WindowMismatch {}
