@@ -205,9 +205,27 @@ steps are flat, and `shares()` only if all of them are left out.
   scattered gaps can leave a wide spacing with few groups, or none.
 - **A join believes that its chunks are adjacent.** If they aren't, call `push_gap()` first.
 - **Short series mislead.** Until there are many more groups than the `length!` patterns, entropy
-  reads low, and asymmetry and distance read high.
+  reads low, and asymmetry and distance read high. The next section says how high for asymmetry.
 - **"Meaningful" means unlike independent noise,** and not deterministic. A smooth random signal can
   lack patterns too. The risk is for each tally, so raise `one_in` if you look at many spacings.
+
+## How asymmetric noise looks
+The true time asymmetry of independent noise is 0, but chance alone gives it, on average, about
+
+`0.56 * sqrt(length! / untied_groups())`
+
+That's 0.06 at length 4 and 0.14 at length 5 on 2,048 readings, 0.11 at length 6 on 20,000, and 0.34
+at length 10 on ten million. It takes four times the groups to halve it, and about 3,000 for each
+pattern to bring it down to 0.01.
+
+The rule is within a tenth of the mean at lengths 3 to 10, so long as there are at least as many
+untied groups as patterns. It stops being good in these cases:
+- **With fewer than `length!` untied groups,** it's too high, and soon passes 1, which no score does.
+  Noise already scores over 0.5 there, so the score says little. Use a shorter length.
+- **At length 2,** it's about 1.7 times too high.
+- **One series isn't the mean.** About one in 100 scores over 2.5 times the rule at length 3, 1.7
+  times at length 4, 1.3 at length 5 and 1.1 at length 6. So a score a little above it shows nothing.
+- **Smooth or filtered noise isn't independent,** and the rule wasn't made for it.
 
 ## What it costs
 Each spacing takes `16 * length!` bytes, and a summary keeps up to `3 * (length - 1)` readings for
@@ -271,6 +289,7 @@ These are only tested:
   stay within their ranges. They're compared at every length with a model that ranks groups by
   sorting, and with Bandt and Pompe's example, cases worked by hand and their symmetries.
 - That noise raises a false alarm no more than once in 100 times, by trials at lengths 2 to 4.
+- The rule for the asymmetry of noise, by trials at lengths 2 to 7.
 - That lists of patterns are in dictionary order with no repeats, and how a pattern prints.
 - Readings of other types, and that the types under "Types of reading" release. Run
   [slow/release_types.sh](slow/release_types.sh) to try them all.

@@ -39,9 +39,9 @@ pub fn Tally.distance(self, other: Tally, ties: Ties = :left_out) -> F64? {
 }
 
 // Returns the distance between the series and itself played backward. It's 0 if every pattern is as
-// common as its reverse, and 1 if no pattern's reverse ever occurs. Chance alone makes it read high
-// until there are many more groups than patterns. Groups with ties are left out, and it's none if
-// that's most of them.
+// common as its reverse, and 1 if no pattern's reverse ever occurs. Chance alone gives noise about
+// 0.56 * sqrt(length! / untied groups), within the limits that README.md gives. Groups with ties
+// are left out, and it's none if that's most of them.
 pub fn Tally.time_asymmetry(self) -> F64? {
   claim (result is not none) == @has_score(:left_out)
 
