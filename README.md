@@ -36,7 +36,8 @@ fn main() {
 ```
 
 [demo/main.stet](demo/main.stet) tells noise, chaos and a sawtooth apart, though all three have the
-same values.
+same values. It joins chunks of 1,000 readings, which is fine at length 3 but takes minutes at length
+10. Before you copy that, see [Extending or joining](#extending-or-joining).
 
 ## Watching for a change
 A summary never forgets, so a late change hardly moves it. A window counts only the latest readings.
@@ -245,6 +246,25 @@ most of a look's cost is in making the empty window's tallies.
 It's cheap to call `count`, `untied_groups`, `tied_groups` or `groups_needed` after every reading,
 and so is `missing` unless it has patterns to list. A score, a list or a join of summaries goes
 through all the `length!` patterns, which takes from 5 ms to most of a second at length 10.
+
+## Extending or joining
+**Joining small chunks is very slow at lengths 9 and 10.** Each chunk's summary has to be made and
+joined, and both go through all the `length!` patterns at each spacing, however few readings it has.
+These are rough times for ten million floats at one spacing, and the counts are the same every way.
+
+| Length | One pass | `extend` by 1,000 at a time | `join` of 1,000 at a time | `join` of `length!` at a time |
+|-|-|-|-|-|
+| 6 | 0.8 s | 0.8 s | 0.8 s | 0.8 s |
+| 8 | 1 s | 1.1 s | 1.8 s | 1.1 s |
+| 9 | 1.7 s | 1.5 s | 15 s | 1.9 s |
+| 10 | 2.8 s | 3 s | 2 to 5 minutes | 3.1 s |
+
+- **If the chunks arrive in order, `extend` one summary.** That costs the same as one pass, however
+  small they are.
+- **Join when the chunks have to be counted apart,** as by several tasks. Give each summary at least
+  `length!` readings, and it costs little more than one pass. That's 40,320 at length 8, 362,880 at 9
+  and 3,628,800 at 10. A tenth of that takes about 1.3 times as long, and a hundredth 3 or 4 times.
+  To get there with small chunks, have each task `extend` its summary by a long run of them.
 
 ## What's proved
 These are proved for readings of Int, F64 and Text, at every length and spacing. The laws are in

@@ -123,7 +123,8 @@ pub fn Summary.extend(edit self, values: [T]) {
 }
 
 // Adds the summary of the chunk that comes straight after this one, as if its readings had been
-// pushed here. If readings are missing between the two, call `push_gap` first.
+// pushed here. If readings are missing between the two, call `push_gap` first. It goes through
+// every pattern, so `extend` is quicker for a chunk of far fewer than length! readings.
 pub fn Summary.join(edit self, later: Summary<T>) fails Mismatch {
   claim fails == ((old self).layout() != later.layout())
   claim if succeeds {

@@ -21,6 +21,7 @@ fn main() {
 }
 
 // Each chunk could be summarized by a different task. The result is that of a single pass.
+// A chunk is worth joining if it has length! readings or more. For smaller ones, use `extend`.
 fn summarize_in_chunks(signal: [F64]) -> Summary<F64> {
   var whole = Summary<F64>.new(length: 3, spacings: [1, 2, 8])
   for chunk in signal.chunks(1000) {
