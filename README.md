@@ -36,8 +36,8 @@ fn main() {
 ```
 
 [demo/main.stet](demo/main.stet) tells noise, chaos and a sawtooth apart, though all three have the
-same values. It joins chunks of 1,000 readings, which is fine at length 3 but takes minutes at length
-10. Before you copy that, see [Extending or joining](#extending-or-joining).
+same values. It joins chunks of 1,000 readings, which is fine at length 3, but very slow at 9 or 10.
+Before you copy that, see [Extending or joining](#extending-or-joining).
 
 ## Watching for a change
 A summary never forgets, so a late change hardly moves it. A window counts only the latest readings.
@@ -104,9 +104,9 @@ join it onto them all. A narrower one will do if it holds its whole chunk. But o
 go, joining it onto a wider window fails with `WindowMismatch`, since that would need those places.
 
 ## Types of reading
-Your program's release proves this package's claims again, for the type of reading that you use. That
-adds up to a minute for each type, the first time. These types are known to release, in a summary or
-a window:
+Your program's release proves this package's claims again, for the type of reading that you use. The
+first time, that takes 10 to 40 seconds for each type. These types are known to release, in a summary
+or a window:
 
 | Kind | Known to release |
 |-|-|
