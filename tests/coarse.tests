@@ -24,6 +24,13 @@ test "a series with only tied groups has a balance, in one pass or in chunks" {
   expect joined.tallies[0].rise_balance() == 0.6
 }
 
+test "readings with only two values tie in every group of three" {
+  tally = tally_of([false, true, true, false, true, true], 3)
+  expect tally.untied_groups() == 0 and tally.tied_groups() == 4
+  expect tally.entropy() is none and tally.rise_balance() == 0.2
+  expect tally.counts(:earlier_is_lower) == [2, 0, 1, 1, 0, 0]
+}
+
 test "only a step between equal readings is flat" {
   expect tally_of([1, 2, 1], 3).rise_balance() == 0.0
   expect tally_of([5, 5, 5, 5], 3).rise_balance() is none

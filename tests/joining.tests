@@ -1,6 +1,6 @@
 import random
 import updown { Mismatch, Spacing, Summary }
-import ./model { Level, ShortLength, ShortSpacing, expect_counts, summarize, with_gaps }
+import ./model { Level, ShortLength, ShortSpacing, expect_counts, listed, summarize, with_gaps }
 
 test "a series can be cut at any two places, and joined in either order" {
   readings: List<Int?> = [3, 1, 4, 1, 5, 9, 2, none, 6, 5, 3, 5, 8, 9, 7, 9, 3, 2, none]
@@ -66,6 +66,16 @@ test "a long series with wide spacings joins from chunks of all sizes" {
   }
 
   expect_counts(summary, readings)
+}
+
+// The README warns of this.
+test "a chunk that's joined twice counts twice, and its own summary stays as it was" {
+  chunk = Summary.of([1, 3, 2], 3, [1])
+  var summary = Summary<Int>.new(3, [1])
+  summary.join(chunk)
+  summary.join(chunk)
+  expect summary.readings == 6 and listed(summary.tallies[0]) == "021: 2, 102: 1, 210: 1"
+  expect chunk.readings == 3 and listed(chunk.tallies[0]) == "021: 1"
 }
 
 test "a join with another length or other spacings fails, and changes nothing" {

@@ -71,6 +71,15 @@ test "a window of another width brings its gaps, and more readings can follow" {
   expect window.tallies[1].tied_groups() == 0
 }
 
+test "windows with no spacings still join their places" {
+  var window = Window.of([1.0, 0.0 / 0.0, 2.0], 3, [], 4)
+  window.join(Window.of([3.0, 0.0 / 0.0, 4.0], 3, [], 3))
+  expect window.is_full() and window.readings == 3 and window.gaps == 1 and window.departed == 2
+
+  summary = window.summary()
+  expect summary.readings == 3 and summary.gaps == 1 and summary.tallies.is_empty()
+}
+
 test "width that's yet to be filled costs a join nothing" {
   huge = each(1_000_000_000_000, Int.max_value())
   var narrow = Window.of([1, 2], 3, [1], 3), wide = Window.of([1, 2], 3, [1], huge)

@@ -1,6 +1,6 @@
 import random
 import updown { Length, Odds, Pattern, Summary }
-import ./model { ShortLength, even_mix, factorial, tally_of }
+import ./model { ShortLength, even_mix, factorial, listed, tally_of }
 
 fn ramp(size: Size) -> List<Int> { List.filled_by(size, i => i) }
 
@@ -40,6 +40,19 @@ test "ties neither add to the evidence nor hide a missing pattern, at any spacin
 
   summary.push(-1)
   expect summary.tallies[0].missing() is :meaningful(patterns) and "{patterns}" == "[01]"
+}
+
+// The README warns of this.
+test "a wave's peaks and troughs are meaningfully missing if their groups are all tied" {
+  wave = [0, 1, 2, 3, 4, 3, 2, 1]
+  var summary = Summary.of(List.filled_by(119, i => wave[i % 8]), 3, [1])
+  tally = summary.tallies[0]
+  expect listed(tally) == "012: 45, 210: 43" and tally.tied_groups() == 29
+  expect tally.groups_needed(one_in: 2) == 89 and tally.missing(one_in: 2) == :too_early(1)
+
+  summary.push(1)
+  expect summary.tallies[0].missing(one_in: 2) is :meaningful(patterns)
+    and "{patterns}" == "[021, 102, 120, 201]"
 }
 
 test "readings that gaps keep out of every group aren't evidence" {

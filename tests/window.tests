@@ -1,7 +1,7 @@
 import random
 import updown { Pattern, Spacing, Summary, Width, Window }
 import ./model {
-  Level, ShortLength, ShortSpacing, ShortWidth, expect_window, listed, slide, with_gaps,
+  Level, ShortLength, ShortSpacing, ShortWidth, expect_window, listed, slide, tally_of, with_gaps,
 }
 
 test "a full window lets its oldest reading go, and the group that it starts" {
@@ -38,6 +38,25 @@ test "a NaN or a marked gap takes a place" {
     expect tally.rise_balance() is none and tally.time_asymmetry() is none
     expect tally.distance(tally) is none
   }
+}
+
+test "infinities are readings, and a tie of zero with negative zero leaves with them" {
+  var window = Window.of([0.0, -0.0, F64.infinity(), -F64.infinity()], 3, [1], 4)
+  expect window.gaps == 0 and window.tallies[0].tied_groups() == 1
+  expect listed(window.tallies[0]) == "120: 1" and window.tallies[0].rise_balance() == 1.0 / 3.0
+
+  window.push(1.0)
+  expect window.tallies[0].tied_groups() == 0
+  expect listed(window.tallies[0]) == "120: 1, 201: 1" and window.tallies[0].rise_balance() == 0.0
+}
+
+test "a window and its copy go their own ways" {
+  var original = Window.of([1, 2, 3, 4], 3, [1], 4)
+  var copied = copy original
+  original.push(0)
+  copied.push_gap()
+  expect original.gaps == 0 and listed(original.tallies[0]) == "012: 1, 120: 1"
+  expect copied.gaps == 1 and listed(copied.tallies[0]) == "012: 1"
 }
 
 test "scores are withheld while most groups are tied, and come back when those leave" {
@@ -91,6 +110,15 @@ test "a window's spacings may be absent, repeated or too wide for it" {
     == ["01: 2", "01: 2", "01: 1", "", ""]
 }
 
+test "a window and a summary find a repeated spacing, and none that's below 1" {
+  summary = Summary.of([1, 2, 3, 4, 5], 3, [2, 1, 2])
+  window = Window.of([1, 2, 3, 4, 5], 3, [2, 1, 2], 5)
+  expect summary.at_spacing(2)?.untied_groups() == 1 and window.at_spacing(2)?.untied_groups() == 1
+  for spacing in [0, -1] {
+    expect summary.at_spacing(spacing) is none and window.at_spacing(spacing) is none
+  }
+}
+
 test "after every place, a window matches a new summary of what it holds" (
   levels: [Level],
   length: ShortLength,
@@ -127,6 +155,11 @@ test "a window takes any type of reading, and only their order matters" (
 
   grades = levels.map(level => Grade { band: level / 4, step: level % 4 })
   expect Window.of(grades, 3, [1, 2], width).tallies == tallies
+}
+
+test "a window of texts can be compared with a summary of numbers" {
+  tally = Window<Text>.of(["z", "", "b", "a", "ab"], 3, [1], 4).tallies[0]
+  expect listed(tally) == "021: 1, 201: 1" and tally.distance(tally_of([1, 9, 5], 3)) == 0.5
 }
 
 // This runs out of time if a reading or a question goes through all the patterns or all the places.
