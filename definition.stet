@@ -36,37 +36,37 @@ pub spec fn occurrences_at_end<T: Ordered + Exact>(
   start = series.size - 1 - (length - 1) * spacing
   if start < 0 or any at in start..series.size { series[at] is none } { return 0 }
 
-  window = series[start..]
+  stretch = series[start..]
   match feature {
     :shape(shape) => Int(
-      shape.index == lehmer_code(window, length, spacing, length)
-        and shape.has_tie == any_equal(window, length, spacing)
+      shape.index == lehmer_code(stretch, length, spacing, length)
+        and shape.has_tie == any_equal(stretch, length, spacing)
     )
-    :flat_step => equal_neighbors(window, length, spacing)
+    :flat_step => equal_neighbors(stretch, length, spacing)
   }
 }
 
-// The value of the first `digits` digits of the Lehmer code of the group that starts a window.
+// The value of the first `digits` digits of the Lehmer code of the group that a stretch spans.
 pub spec fn lehmer_code<T: Ordered + Exact>(
-  window: [T?],
+  stretch: [T?],
   length: Int,
   spacing: Int,
   digits: Int,
 ) -> Int {
   if digits <= 0 { return 0 }
   i = digits - 1
-  lehmer_code(window, length, spacing, i) * (length - i)
-    + range_list(i + 1, length).count(j => is_below(window, j * spacing, i * spacing))
+  lehmer_code(stretch, length, spacing, i) * (length - i)
+    + range_list(i + 1, length).count(j => is_below(stretch, j * spacing, i * spacing))
 }
 
-pub spec fn any_equal<T: Ordered + Exact>(window: [T?], length: Int, spacing: Int) -> Bool {
+pub spec fn any_equal<T: Ordered + Exact>(stretch: [T?], length: Int, spacing: Int) -> Bool {
   any i in 0..length {
-    any j in i + 1..length { is_equal(window, j * spacing, i * spacing) }
+    any j in i + 1..length { is_equal(stretch, j * spacing, i * spacing) }
   }
 }
 
-pub spec fn equal_neighbors<T: Ordered + Exact>(window: [T?], length: Int, spacing: Int) -> Int {
-  range_list(1, length).count(i => is_equal(window, i * spacing, (i - 1) * spacing))
+pub spec fn equal_neighbors<T: Ordered + Exact>(stretch: [T?], length: Int, spacing: Int) -> Int {
+  range_list(1, length).count(i => is_equal(stretch, i * spacing, (i - 1) * spacing))
 }
 
 pub spec fn is_below<T: Ordered + Exact>(series: [T?], i: Int, j: Int) -> Bool {
@@ -110,8 +110,8 @@ pub spec fn occurrences_across<T: Ordered + Exact>(
     - occurrences(unbroken(run[cut..]), length, spacing, feature)
 }
 
-// What a value adds to a series. A NaN is a gap.
-pub spec fn as_reading<T: Ordered>(value: T) -> Reading<T>? {
+// The place that a value takes in a series. A NaN is a gap.
+pub spec fn as_place<T: Ordered>(value: T) -> Reading<T>? {
   reading = Reading { value }
   if reading == reading { some(reading) } else { none }
 }

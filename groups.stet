@@ -17,14 +17,14 @@ pub spec fn groups_of<T: Exact>(series: [T?], length: Length, spacing: Spacing) 
 }
 
 pub spec fn is_gapless<T: Exact>(series: [T?], first: Int, last: Int) -> Bool {
-  every at in first..last + 1 { reading_at(series, at) is not none }
+  every at in first..last + 1 { place_at(series, at) is not none }
 }
 
 pub spec fn group_at<T: Exact>(series: [T?], start: Int, length: Length, spacing: Spacing) -> [T?] {
-  range_list(0, length).map(i => reading_at(series, start + i * spacing))
+  range_list(0, length).map(i => place_at(series, start + i * spacing))
 }
 
-pub spec fn reading_at<T: Exact>(series: [T?], at: Int) -> T? {
+pub spec fn place_at<T: Exact>(series: [T?], at: Int) -> T? {
   if 0 <= at < series.size { series[at] } else { none }
 }
 

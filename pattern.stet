@@ -115,21 +115,21 @@ pub fn Pattern.rises(self) -> Int {
 // A NaN isn't below, above or equal to anything, even itself, so it has no rank.
 pub fn is_unordered<T: Ordered>(value: T) -> Bool { value != value }
 
-// Returns the index of the pattern of the group that starts a window. Of two equal readings, the
+// Returns the index of the pattern of the group that a stretch spans. Of two equal readings, the
 // earlier is taken as the lower. The index is the group's Lehmer code, which has a digit for each
 // reading that says how many later ones are below it.
-pub fn pattern_index<T: Ordered>(window: [T], length: Length, spacing: Spacing) -> Int {
-  require (length - 1) * spacing < window.size
-  claim result == lehmer_code(unbroken(window), length, spacing, length)
+pub fn pattern_index<T: Ordered>(stretch: [T], length: Length, spacing: Spacing) -> Int {
+  require (length - 1) * spacing < stretch.size
+  claim result == lehmer_code(unbroken(stretch), length, spacing, length)
 
   var index = 0
   for i in 0..length {
     var below = 0
     for j in i + 1..length {
       invariant below
-        == range_list(i + 1, j).count(k => is_below(unbroken(window), k * spacing, i * spacing))
+        == range_list(i + 1, j).count(k => is_below(unbroken(stretch), k * spacing, i * spacing))
 
-      below += Int(window[j * spacing] < window[i * spacing])
+      below += Int(stretch[j * spacing] < stretch[i * spacing])
     }
 
     index = index * (length - i) + below
@@ -138,28 +138,28 @@ pub fn pattern_index<T: Ordered>(window: [T], length: Length, spacing: Spacing) 
   index
 }
 
-// Says whether the group that starts a window has two equal readings.
-pub fn has_tie<T: Ordered>(window: [T], length: Length, spacing: Spacing) -> Bool {
-  require (length - 1) * spacing < window.size
-  claim result == any_equal(unbroken(window), length, spacing)
+// Says whether the group that a stretch spans has two equal readings.
+pub fn has_tie<T: Ordered>(stretch: [T], length: Length, spacing: Spacing) -> Bool {
+  require (length - 1) * spacing < stretch.size
+  claim result == any_equal(unbroken(stretch), length, spacing)
 
   for i in 0..length {
     for j in i + 1..length {
-      if window[j * spacing] == window[i * spacing] { return true }
+      if stretch[j * spacing] == stretch[i * spacing] { return true }
     }
   }
 
   false
 }
 
-// Returns how many steps of the group that starts a window are between equal readings.
-pub fn count_flat_steps<T: Ordered>(window: [T], length: Length, spacing: Spacing) -> Int {
-  require (length - 1) * spacing < window.size
-  claim result == equal_neighbors(unbroken(window), length, spacing)
+// Returns how many steps of the group that a stretch spans are between equal readings.
+pub fn count_flat_steps<T: Ordered>(stretch: [T], length: Length, spacing: Spacing) -> Int {
+  require (length - 1) * spacing < stretch.size
+  claim result == equal_neighbors(unbroken(stretch), length, spacing)
 
   var flat = 0
   for i in 1..length {
-    flat += Int(window[i * spacing] == window[(i - 1) * spacing])
+    flat += Int(stretch[i * spacing] == stretch[(i - 1) * spacing])
   }
 
   flat

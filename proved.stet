@@ -2,7 +2,7 @@
 // the law held. This file is only here for its proofs, and the package's users can't import it.
 
 import ./definition {
-  Feature, are_ordered_alike, as_reading, occurrences, occurrences_alike, occurrences_gap,
+  Feature, are_ordered_alike, as_place, occurrences, occurrences_alike, occurrences_gap,
 }
 import ./groups { count_ranked, falls_in, groups_of, is_tied, occurrences_have_ranks, rises_in }
 import ./reading { Reading }
@@ -22,7 +22,7 @@ fn readings_rank_as_their_values<T: Ordered + Copy + Owned>(a: T, b: T) -> Proof
   first = Reading { value: a }
   second = Reading { value: b }
   proof_only(
-    identical(as_reading(a), if a == a { some(first) } else { none })
+    identical(as_place(a), if a == a { some(first) } else { none })
       and (first == second) == (a == b)
       and (first < second) == (a < b)
   )
@@ -185,7 +185,7 @@ fn joining_matches_one_pass<T: Ordered + Copy + Owned>(
 
   var joined = Summary<T>.new(length, spacings), values = List<T>()
   for chunk in chunks {
-    invariant identical(joined.series.items, values.map(value => as_reading(value)))
+    invariant identical(joined.series.items, values.map(value => as_place(value)))
     invariant joined.layout() == spacings.map(spacing => (length, spacing))
 
     joined.join(Summary.of(chunk, length, spacings))
@@ -295,7 +295,7 @@ fn joined_windows_match_one_pass<T: Ordered + Copy + Owned>(
 
   var joined = Window<T>.new(length, spacings, width), values = List<T>()
   for (chunk, chunk_width) in chunks {
-    invariant identical(joined.series.items, values.map(value => as_reading(value)))
+    invariant identical(joined.series.items, values.map(value => as_place(value)))
     invariant joined.layout() == (length, spacings, width)
 
     joined.join(Window.of(chunk, length, spacings, chunk_width))

@@ -1,7 +1,7 @@
 // Counts the patterns in a series of readings, at several spacings at once.
 
 import ./definition {
-  Feature, as_reading, is_head, is_tail, occurrences, occurrences_join, occurrences_push,
+  Feature, as_place, is_head, is_tail, occurrences, occurrences_join, occurrences_push,
 }
 import ./pattern { Length, Spacing, is_unordered }
 import ./reading { Reading }
@@ -22,15 +22,15 @@ pub type Summary<T: Ordered + Copy + Owned> {
   head: List<Reading<T>>,
   // The latest readings since the last gap, which groups that are still to come may need.
   tail: List<Reading<T>>,
-  // All the readings and gaps so far, which only claims can see.
+  // All the places so far, which only claims can see.
   pub readonly series: ProofOnly<Series<T>>,
 }
   // However a summary was put together, its counts are those of its whole series.
   claim every tally in @tallies { tally.is_tally_of(@series.items) }
-  claim every reading in @series.items {
-    if reading is some(value) { value == value }
+  claim every place in @series.items {
+    if place is some(value) { value == value }
   }
-  claim @gaps == @series.items.count(reading => reading is none)
+  claim @gaps == @series.items.count(place => place is none)
     and @readings + @gaps == @series.items.size
   claim every tally in @tallies { tally.span() <= @reach }
   claim @reach == 0 or any tally in @tallies { tally.span() == @reach }
@@ -49,7 +49,7 @@ pub Mismatch is Shown {
 // Summarizes a series in groups of `length` readings. At a spacing of 1 a group's readings are
 // neighbors, at 2 they're every other one, and so on.
 pub fn Summary.of(values: [T], length: Length, spacings: [Spacing]) -> Summary<T> {
-  claim identical(result.series.items, values.map(value => as_reading(value)))
+  claim identical(result.series.items, values.map(value => as_place(value)))
   claim result.layout() == spacings.map(spacing => (length, spacing))
 
   var summary = Summary<T>.new(length, spacings)
@@ -77,7 +77,7 @@ pub fn Summary.new(length: Length, spacings: [Spacing]) -> Summary<T> {
 
 // Adds the next reading. A NaN has no rank, so it's taken as a gap.
 pub fn Summary.push(edit self, take value: T) {
-  claim identical(@series.items, old @series.items + [as_reading(old value)])
+  claim identical(@series.items, old @series.items + [as_place(old value)])
   claim @layout() == (old self).layout()
 
   reading = Reading { value }
@@ -101,10 +101,10 @@ pub fn Summary.push(edit self, take value: T) {
     }
   }
 
-  forget_old(edit @tail, @reach)
+  drop_old_readings(edit @tail, @reach)
 }
 
-// Marks a place where readings are missing. No group has readings from both sides of it.
+// Marks one place where readings are missing. No group has readings from both sides of it.
 pub fn Summary.push_gap(edit self) {
   claim identical(@series.items, old @series.items + [none])
   claim @layout() == (old self).layout()
@@ -116,7 +116,7 @@ pub fn Summary.push_gap(edit self) {
 
 // Adds the next readings, from the earliest to the latest.
 pub fn Summary.extend(edit self, values: [T]) {
-  claim identical(@series.items, old @series.items + values.map(value => as_reading(value)))
+  claim identical(@series.items, old @series.items + values.map(value => as_place(value)))
   claim @layout() == (old self).layout()
 
   for value in values { @push(value) }
@@ -164,7 +164,7 @@ pub fn Summary.join(edit self, later: Summary<T>) fails Mismatch {
 
   // If the later chunk is no more than its head, the tail already ends with all of it.
   if later.gaps > 0 or later.readings > later.head.size { @tail = later.tail }
-  forget_old(edit @tail, @reach)
+  drop_old_readings(edit @tail, @reach)
   @readings += later.readings
   @gaps += later.gaps
 }
@@ -188,11 +188,11 @@ pub fn Summary.at_spacing(self, spacing: Int) -> read Tally? {
 
 // Drops the readings that no later group can reach. Waiting until they're half of the list keeps
 // the cost of a reading the same however wide the spacing is.
-fn forget_old<T>(edit tail: List<T>, reach: Size) {
+fn drop_old_readings<T>(edit tail: List<T>, reach: Size) {
   if tail.size > 2 * reach { tail.remove_range(0, tail.size - reach) }
 }
 
-// Readings in the order that they came, with none for each gap.
+// Places in the order that they came, with none for each gap.
 pub spec data Series<T: Ordered> { items: List<Reading<T>?> }
 
 // The length and spacing of each tally.

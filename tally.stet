@@ -59,20 +59,20 @@ internal fn Tally.new(length: Length, spacing: Spacing) -> Tally {
 // The distance from a group's first reading to its last.
 pub fn Tally.span(self) -> Int { (@length - 1) * @spacing }
 
-// Counts the group that reaches from a window's first reading to its last.
-internal fn Tally.record<T: Ordered>(edit self, window: [T]) {
-  require window.size == @span() + 1
+// Counts the group that a stretch spans.
+internal fn Tally.record<T: Ordered>(edit self, stretch: [T]) {
+  require stretch.size == @span() + 1
   claim @length == old @length and @spacing == old @spacing
   claim every feature: Feature {
     @recorded(feature)
-      == (old self).recorded(feature) + occurrences(unbroken(window), @length, @spacing, feature)
+      == (old self).recorded(feature) + occurrences(unbroken(stretch), @length, @spacing, feature)
   }
 
-  index = pattern_index(window, @length, @spacing)
-  if has_tie(window, @length, @spacing) {
+  index = pattern_index(stretch, @length, @spacing)
+  if has_tie(stretch, @length, @spacing) {
     @tied[index] += 1
     @tied_total += 1
-    @flat_steps += count_flat_steps(window, @length, @spacing)
+    @flat_steps += count_flat_steps(stretch, @length, @spacing)
   } else {
     if @untied[index] == 0 { @unseen_patterns -= 1 }
     @untied[index] += 1

@@ -1,5 +1,13 @@
 // Counts the rank patterns of a few consecutive readings, to measure irregularity and time
 // asymmetry. Readings may be of any ordered type, since they're only ever compared.
+//
+// Each of these words has one meaning throughout the package:
+// - A place is a reading or a gap, and a series is a list of places.
+// - A run is some consecutive readings, with no gap among them.
+// - A group is `length` readings of a run, each `spacing` after the one before.
+// - A stretch is the slice that spans one group, with the readings that it steps over.
+// - A window is always a `Window`.
+// - A tally records a group and may later forget it. A place that's no longer needed is dropped.
 
 pub module
 

@@ -1,8 +1,6 @@
 // Counts the patterns in the latest places of a series, at several spacings at once.
 
-import ./definition {
-  Feature, as_reading, occurrences, occurrences_drop, occurrences_push, unbroken,
-}
+import ./definition { Feature, as_place, occurrences, occurrences_drop, occurrences_push, unbroken }
 import ./pattern { Length, Spacing, is_unordered }
 import ./places { Places }
 import ./reading { Reading }
@@ -54,7 +52,7 @@ pub WindowMismatch is Shown {
 
 // Returns the window that has slid over a series. Its groups are those of `Summary.of`.
 pub fn Window.of(values: [T], length: Length, spacings: [Spacing], width: Width) -> Window<T> {
-  claim identical(result.series.items, values.map(value => as_reading(value)))
+  claim identical(result.series.items, values.map(value => as_place(value)))
   claim result.layout() == (length, spacings, width)
 
   var window = Window<T>.new(length, spacings, width)
@@ -88,11 +86,11 @@ pub fn Window.is_full(self) -> Bool {
 
 // Adds the next reading. A NaN has no rank, so it's taken as a gap.
 pub fn Window.push(edit self, take value: T) {
-  claim identical(@series.items, old @series.items + [as_reading(old value)])
+  claim identical(@series.items, old @series.items + [as_place(old value)])
   claim @layout() == (old self).layout()
 
   reading = Reading { value }
-  @add(if is_unordered(reading) { none } else { some(reading) })
+  @push_place(if is_unordered(reading) { none } else { some(reading) })
 }
 
 // Marks one place where readings are missing. No group has readings from both sides of it.
@@ -100,12 +98,12 @@ pub fn Window.push_gap(edit self) {
   claim identical(@series.items, old @series.items + [none])
   claim @layout() == (old self).layout()
 
-  @add(none)
+  @push_place(none)
 }
 
 // Adds the next readings, from the earliest to the latest.
 pub fn Window.extend(edit self, values: [T]) {
-  claim identical(@series.items, old @series.items + values.map(value => as_reading(value)))
+  claim identical(@series.items, old @series.items + values.map(value => as_place(value)))
   claim @layout() == (old self).layout()
 
   for value in values { @push(value) }
@@ -143,7 +141,7 @@ pub fn Window.join(edit self, later: Window<T>) fails WindowMismatch {
       old @series.items + later.places.items()[skipped..],
     )
 
-    @add(place)
+    @push_place(place)
   }
 
   // If any places were let go or skipped, the rest have filled this width, and so pushed out all
@@ -155,7 +153,7 @@ pub fn Window.join(edit self, later: Window<T>) fails WindowMismatch {
 fn Window.spacings(self) -> List<Spacing> { @tallies.map(tally => tally.spacing) }
 
 // Adds a reading, or a gap for none, and pushes out the oldest place if there's no room.
-fn Window.add(edit self, take place: Reading<T>?) {
+fn Window.push_place(edit self, take place: Reading<T>?) {
   proved require if place is some(value) { value == value }
   claim identical(@series.items, old @series.items + [old place])
   claim @layout() == (old self).layout()

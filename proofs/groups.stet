@@ -55,30 +55,30 @@ proof fn occurrences_up_to<T: Ordered + Exact>(
   if last >= 0 {
     occurrences_up_to(series, end - 1, length, spacing, feature)
     group = group_at(series, last, length, spacing)
-    window = series[..end][last..]
+    stretch = series[..end][last..]
     prove every i in 0..length {
-      0 <= i * spacing <= span and identical(group[i], window[i * spacing])
+      0 <= i * spacing <= span and identical(group[i], stretch[i * spacing])
     }
 
-    shape_of_group(window, group, spacing, length)
+    shape_of_group(stretch, group, spacing, length)
     prove occurrences_at_end(series[..end], length, spacing, feature)
       == if is_gapless(series, last, last + span) { occurrences_in(group, feature) } else { 0 }
   }
 }
 
-// A group has the same shape whether it's spread through a window or gathered into a list.
-proof fn shape_of_group<T: Ordered + Exact>(window: [T?], group: [T?], spacing: Int, digits: Int) {
+// A group has the same shape whether it's spread through a stretch or gathered into a list.
+proof fn shape_of_group<T: Ordered + Exact>(stretch: [T?], group: [T?], spacing: Int, digits: Int) {
   require digits <= group.size
   require every i in 0..group.size {
-    0 <= i * spacing < window.size and identical(group[i], window[i * spacing])
+    0 <= i * spacing < stretch.size and identical(group[i], stretch[i * spacing])
   }
 
-  claim lehmer_code(window, group.size, spacing, digits)
+  claim lehmer_code(stretch, group.size, spacing, digits)
     == lehmer_code(group, group.size, 1, digits)
-  claim any_equal(window, group.size, spacing) == is_tied(group)
-  claim equal_neighbors(window, group.size, spacing) == flat_steps_in(group)
+  claim any_equal(stretch, group.size, spacing) == is_tied(group)
+  claim equal_neighbors(stretch, group.size, spacing) == flat_steps_in(group)
 
-  if digits > 0 { shape_of_group(window, group, spacing, digits - 1) }
+  if digits > 0 { shape_of_group(stretch, group, spacing, digits - 1) }
 }
 
 // Every group has the index of some pattern.
@@ -153,8 +153,8 @@ pub proof fn occurrences_have_ranks<T: Ordered + Exact>(
   spec untied = occurrences(series, length, spacing, :shape(Shape { index, has_tie: false }))
   spec tied = occurrences(series, length, spacing, :shape(Shape { index, has_tie: true }))
 
-  require every reading in series {
-    if reading is some(value) { value == value }
+  require every place in series {
+    if place is some(value) { value == value }
   }
 
   require is_permutation(ranks, range_list(0, length)), index == index_of(unbroken(ranks))
@@ -175,8 +175,8 @@ pub proof fn groups_are_rankable<T: Ordered + Exact>(
   length: Length,
   spacing: Spacing,
 ) {
-  require every reading in series {
-    if reading is some(value) { value == value }
+  require every place in series {
+    if place is some(value) { value == value }
   }
 
   claim every group in groups_of(series, length, spacing) {
@@ -209,8 +209,8 @@ pub proof fn rises_add_up<T: Ordered + Exact>(
 ) {
   spec groups = groups_of(series, length, spacing)
 
-  require every reading in series {
-    if reading is some(value) { value == value }
+  require every place in series {
+    if place is some(value) { value == value }
   }
 
   require counts.size <= pattern_count(length)

@@ -21,8 +21,8 @@ pub proof fn steps_are_of_groups<T: Ordered + Exact>(tally: Tally, series: [T?])
   spec falls = groups.sum(group => falls_in(group))
 
   require tally.is_tally_of(series)
-  require every reading in series {
-    if reading is some(value) { value == value }
+  require every place in series {
+    if place is some(value) { value == value }
   }
 
   claim pattern_rises(tally.untied, tally.length) + pattern_rises(tally.tied, tally.length)

@@ -29,34 +29,34 @@ fn wandering(seed: Int) -> List<Int?> {
   climb + [none] + climb[..400].reversed() + [none] + climb[200..]
 }
 
-fn expect_answers(readings: [Int?], others: [Int?], length: Length, spacing: Spacing) {
-  tally = summarize(readings, length, [spacing]).tallies[0]
+fn expect_answers(places: [Int?], others: [Int?], length: Length, spacing: Spacing) {
+  tally = summarize(places, length, [spacing]).tallies[0]
   other = summarize(others, length, [spacing]).tallies[0]
   for ties in Ties.all {
-    expect_shares(tally, model_counts(readings, length, spacing, ties), ties)
-    counts = counts_to_score(readings, length, spacing, ties)
+    expect_shares(tally, model_counts(places, length, spacing, ties), ties)
+    counts = counts_to_score(places, length, spacing, ties)
     other_counts = counts_to_score(others, length, spacing, ties)
     expect_close(tally.entropy_bits(ties), entropy_in_base(2.0, counts))
     expect_close(tally.entropy(ties), entropy_in_base(F64(factorial(length)), counts))
     expect_close(tally.distance(other, ties), distance(counts, other_counts))
   }
 
-  untied = model_counts(readings, length, spacing, :left_out)
-  all = model_counts(readings, length, spacing, :earlier_is_lower)
+  untied = model_counts(places, length, spacing, :left_out)
+  all = model_counts(places, length, spacing, :earlier_is_lower)
   expect tally.untied_groups() == total(untied)
   expect tally.tied_groups() == total(all) - total(untied)
   expect tally.seen().map(pattern => pattern.ranks()) == untied.keys().sorted()
-  expect tally.rise_balance() == model_balance(readings, length, spacing)
+  expect tally.rise_balance() == model_balance(places, length, spacing)
 
-  forward = counts_to_score(readings, length, spacing, :left_out)
-  backward = counts_to_score(readings.reversed(), length, spacing, :left_out)
+  forward = counts_to_score(places, length, spacing, :left_out)
+  backward = counts_to_score(places.reversed(), length, spacing, :left_out)
   expect_close(tally.time_asymmetry(), distance(forward, backward))
 }
 
 // There's nothing to score if more than half of the groups would be left out.
-fn counts_to_score(readings: [Int?], length: Length, spacing: Spacing, ties: Ties) -> Counts {
-  counts = model_counts(readings, length, spacing, ties)
-  groups = total(model_counts(readings, length, spacing, :earlier_is_lower))
+fn counts_to_score(places: [Int?], length: Length, spacing: Spacing, ties: Ties) -> Counts {
+  counts = model_counts(places, length, spacing, ties)
+  groups = total(model_counts(places, length, spacing, :earlier_is_lower))
   if 2 * total(counts) < groups { Counts() } else { counts }
 }
 

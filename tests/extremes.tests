@@ -119,7 +119,7 @@ test "the smallest and largest readings are only compared" {
   expect "{tally_of(ints, 4).seen()}" == "[0321]" and tally_of(floats, 4) == tally_of(ints, 4)
 }
 
-test "zero ties with negative zero, and a reading that holds a NaN is a gap" {
+test "zero ties with negative zero, and a value that holds a NaN is a gap" {
   expect tally_of([-0.0, 0.0, -0.0], 2).tied_groups() == 2
 
   summary = Summary.of([(1, 0.0), (2, 0.0 / 0.0), (3, 0.0), (4, 0.0)], 2, [1])

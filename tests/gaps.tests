@@ -20,6 +20,6 @@ test "counts with gaps match the model" (
   length: ShortLength,
   spacing: ShortSpacing,
 ) {
-  readings = with_gaps(levels)
-  expect_counts(summarize(readings, length, [1, spacing]), readings)
+  places = with_gaps(levels)
+  expect_counts(summarize(places, length, [1, spacing]), places)
 }

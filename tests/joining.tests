@@ -2,13 +2,13 @@ import random
 import updown { Mismatch, Spacing, Summary }
 import ./model { Level, ShortLength, ShortSpacing, expect_counts, listed, summarize, with_gaps }
 
-test "a series can be cut at any two places, and joined in either order" {
-  readings: List<Int?> = [3, 1, 4, 1, 5, 9, 2, none, 6, 5, 3, 5, 8, 9, 7, 9, 3, 2, none]
-  second = each(0..=readings.size)
+test "a series can be cut at any two points, and joined in either order" {
+  places: List<Int?> = [3, 1, 4, 1, 5, 9, 2, none, 6, 5, 3, 5, 8, 9, 7, 9, 3, 2, none]
+  second = each(0..=places.size)
   first = each(0..=second)
-  var left = summarize(readings[..first], 3, [1, 2])
-  var middle = summarize(readings[first..second], 3, [1, 2])
-  right = summarize(readings[second..], 3, [1, 2])
+  var left = summarize(places[..first], 3, [1, 2])
+  var middle = summarize(places[first..second], 3, [1, 2])
+  right = summarize(places[second..], 3, [1, 2])
   if each(true, false) {
     left.join(middle)
     left.join(right)
@@ -17,7 +17,7 @@ test "a series can be cut at any two places, and joined in either order" {
     left.join(middle)
   }
 
-  expect_counts(left, readings)
+  expect_counts(left, places)
 }
 
 type Step = push(Level) | gap | join_after(List<Level>) | join_before(List<Level>)
@@ -28,44 +28,44 @@ test "any mix of pushes and joins matches the model" (
   spacing: ShortSpacing,
 ) {
   spacings: List<Spacing> = [spacing, 1]
-  var summary = Summary<Int>.new(length, spacings), readings = List<Int?>()
+  var summary = Summary<Int>.new(length, spacings), places = List<Int?>()
   for step in steps {
     match step {
       :push(level) => {
         summary.push(level)
-        readings.push(level)
+        places.push(level)
       }
       :gap => {
         summary.push_gap()
-        readings.push(none)
+        places.push(none)
       }
       :join_after(levels) => {
         summary.join(summarize(with_gaps(levels), length, spacings))
-        readings += with_gaps(levels)
+        places += with_gaps(levels)
       }
       :join_before(levels) => {
         later = replace(edit summary, summarize(with_gaps(levels), length, spacings))
         summary.join(later)
-        readings = with_gaps(levels) + readings
+        places = with_gaps(levels) + places
       }
     }
   }
 
-  expect_counts(summary, readings)
+  expect_counts(summary, places)
 }
 
 test "a long series with wide spacings joins from chunks of all sizes" {
   var rng = random.new(1)
-  readings = List.filled_by(3000, i => if i % 701 == 700 { none } else { some(rng.below(50)) })
+  places = List.filled_by(3000, i => if i % 701 == 700 { none } else { some(rng.below(50)) })
   spacings: List<Spacing> = [1, 7, 40]
   var summary = Summary<Int>.new(6, spacings), start = 0
-  while start < readings.size {
-    chunk = readings[start..].first_items(rng.below(1 << rng.below(10)))
+  while start < places.size {
+    chunk = places[start..].first_items(rng.below(1 << rng.below(10)))
     summary.join(summarize(chunk, 6, spacings))
     start += chunk.size
   }
 
-  expect_counts(summary, readings)
+  expect_counts(summary, places)
 }
 
 // The README warns of this.

@@ -139,7 +139,7 @@ expect "{WindowMismatch {}}"
   == "windows can only be joined if they have the same length and spacings, "
     + "and the later one is at least as wide or has let no places go"
 
-test "a series can be cut at any two places, and its windows joined in either order" {
+test "a series can be cut at any two points, and its windows joined in either order" {
   places: List<Int?> = [3, 1, 4, 1, 5, 9, 2, none, 6, 5, 3, 5, 8, 9, 7, 9, 3, none, 2]
   width = each(1, 3, 7, 13, 19, 20)
   second = each(0..=places.size)

@@ -56,8 +56,8 @@ test "a wave's peaks and troughs are meaningfully missing if their groups are al
 }
 
 test "readings that gaps keep out of every group aren't evidence" {
-  readings = List.filled_by(3000, i => if i % 3 == 0 { 0.0 / 0.0 } else { F64(i) })
-  expect tally_of(readings, 3).missing() == :too_early(152)
+  places = List.filled_by(3000, i => if i % 3 == 0 { 0.0 / 0.0 } else { F64(i) })
+  expect tally_of(places, 3).missing() == :too_early(152)
 }
 
 test "the logistic map never falls twice in a row" {

@@ -8,15 +8,15 @@ pub type ShortLength = Int where 2 <= it <= 5
 pub type ShortSpacing = Int where 1 <= it <= 4
 pub type ShortWidth = Int where 1 <= it <= 20
 
-// Turns generated levels into readings, in which none stands for a gap.
+// Turns generated levels into places, in which none stands for a gap.
 pub fn with_gaps(levels: [Level]) -> List<Int?> {
   levels.map(level => if level == 7 { none } else { some(Int(level)) })
 }
 
-pub fn summarize(readings: [Int?], length: Length, spacings: [Spacing]) -> Summary<Int> {
+pub fn summarize(places: [Int?], length: Length, spacings: [Spacing]) -> Summary<Int> {
   var summary = Summary<Int>.new(length, spacings)
-  for reading in readings {
-    if reading is some(value) { summary.push(value) } else { summary.push_gap() }
+  for place in places {
+    if place is some(value) { summary.push(value) } else { summary.push_gap() }
   }
 
   summary
@@ -49,14 +49,14 @@ pub fn even_mix(length: Length) -> Summary<Int> {
   summary
 }
 
-// Checks every count of a summary of some readings, and the balance of its steps.
-pub fn expect_counts(summary: Summary<Int>, readings: [Int?]) {
-  expect summary.gaps == readings.count(reading => reading is none)
-  expect summary.readings + summary.gaps == readings.size
+// Checks every count of a summary of some places, and the balance of its steps.
+pub fn expect_counts(summary: Summary<Int>, places: [Int?]) {
+  expect summary.gaps == places.count(place => place is none)
+  expect summary.readings + summary.gaps == places.size
   for tally in summary.tallies {
-    expect tally.rise_balance() == model_balance(readings, tally.length, tally.spacing)
+    expect tally.rise_balance() == model_balance(places, tally.length, tally.spacing)
     for ties in Ties.all {
-      expected = model_counts(readings, tally.length, tally.spacing, ties)
+      expected = model_counts(places, tally.length, tally.spacing, ties)
       expect tally.counts(ties)
         == Pattern.all(tally.length).map(pattern => expected.get(pattern.ranks()) else 0)
     }
@@ -81,9 +81,9 @@ pub fn listed(tally: Tally) -> Text {
 // How many groups had each list of ranks. Those that never occur aren't in it.
 pub type Counts = Map<List<Int>, Int>
 
-pub fn model_counts(readings: [Int?], length: Int, spacing: Int, ties: Ties) -> Counts {
+pub fn model_counts(places: [Int?], length: Int, spacing: Int, ties: Ties) -> Counts {
   var counts = Counts()
-  for group in model_groups(readings, length, spacing) {
+  for group in model_groups(places, length, spacing) {
     if ties is :earlier_is_lower or Set.of(group).size == length {
       counts.increment(ranks_by_sorting(group))
     }
@@ -92,9 +92,9 @@ pub fn model_counts(readings: [Int?], length: Int, spacing: Int, ties: Ties) -> 
   counts
 }
 
-pub fn model_balance(readings: [Int?], length: Int, spacing: Int) -> F64? {
+pub fn model_balance(places: [Int?], length: Int, spacing: Int) -> F64? {
   var rises = 0, falls = 0
-  for group in model_groups(readings, length, spacing) {
+  for group in model_groups(places, length, spacing) {
     for i in 1..length {
       if group[i] > group[i - 1] { rises += 1 }
       if group[i] < group[i - 1] { falls += 1 }
@@ -104,10 +104,10 @@ pub fn model_balance(readings: [Int?], length: Int, spacing: Int) -> F64? {
   if rises + falls == 0 { none } else { F64(rises - falls) / F64(rises + falls) }
 }
 
-fn model_groups(readings: [Int?], length: Int, spacing: Int) -> List<List<Int>> {
+fn model_groups(places: [Int?], length: Int, spacing: Int) -> List<List<Int>> {
   var groups = List<List<Int>>()
-  for run in readings.split_where(reading => reading is none) {
-    values = run.filter_map(reading => reading)
+  for run in places.split_where(place => place is none) {
+    values = run.filter_map(place => place)
     for start in 0..values.size - (length - 1) * spacing {
       groups.push(List.filled_by(length, i => values[start + i * spacing]))
     }
