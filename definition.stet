@@ -3,7 +3,6 @@
 part proofs/definition
 
 import ./pattern { Length, Spacing }
-import ./reading { Reading }
 
 // The pattern that a group is counted under, and whether it has a tie.
 pub data Shape { index: Int, has_tie: Bool }
@@ -108,12 +107,6 @@ pub spec fn occurrences_across<T: Ordered + Exact>(
   occurrences(unbroken(run), length, spacing, feature)
     - occurrences(unbroken(run[..cut]), length, spacing, feature)
     - occurrences(unbroken(run[cut..]), length, spacing, feature)
-}
-
-// The place that a value takes in a series. A NaN is a gap.
-pub spec fn as_place<T: Ordered>(value: T) -> Reading<T>? {
-  reading = Reading { value }
-  if reading == reading { some(reading) } else { none }
 }
 
 // Whether a series starts with `head`, which goes on for `reach` readings, to a gap or to the end.

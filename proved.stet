@@ -1,11 +1,9 @@
 // Laws about what a user gets from several calls. Each makes the real calls, and returns whether
 // the law held. This file is only here for its proofs, and the package's users can't import it.
 
-import ./definition {
-  Feature, are_ordered_alike, as_place, occurrences, occurrences_alike, occurrences_gap,
-}
+import ./definition { Feature, are_ordered_alike, occurrences, occurrences_alike, occurrences_gap }
 import ./groups { count_ranked, falls_in, groups_of, is_tied, occurrences_have_ranks, rises_in }
-import ./reading { Reading }
+import ./series { Reading, as_place }
 import ./tally {
   is_balance, meets_risk, one_tally_per_series, steps_are_of_groups, totals_are_groups,
 }

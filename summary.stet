@@ -1,10 +1,8 @@
 // Counts the patterns in a series of readings, at several spacings at once.
 
-import ./definition {
-  Feature, as_place, is_head, is_tail, occurrences, occurrences_join, occurrences_push,
-}
+import ./definition { Feature, is_head, is_tail, occurrences, occurrences_join, occurrences_push }
 import ./pattern { Length, Spacing, is_unordered }
-import ./reading { Reading }
+import ./series { Reading, Series, as_place }
 import ./tally { Tally }
 
 // The pattern counts of a series. Its size depends on the length and spacings of the groups, and
@@ -191,9 +189,6 @@ pub fn Summary.at_spacing(self, spacing: Int) -> read Tally? {
 fn drop_old_readings<T>(edit tail: List<T>, reach: Size) {
   if tail.size > 2 * reach { tail.remove_range(0, tail.size - reach) }
 }
-
-// Places in the order that they came, with none for each gap.
-pub spec data Series<T: Ordered> { items: List<Reading<T>?> }
 
 // The length and spacing of each tally.
 pub spec fn Summary.layout(self) -> [(Length, Spacing)] {

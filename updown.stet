@@ -12,7 +12,7 @@
 pub module
 
 import ./pattern
-import ./reading
+import ./series
 import ./summary
 import ./tally
 import ./window
@@ -31,5 +31,5 @@ pub type Missing = tally.Missing
 pub type Odds = tally.Odds
 
 // These are only for claims.
-pub type Series<T: Ordered> = summary.Series<T>
-pub type Reading<T: Ordered> = reading.Reading<T>
+pub type Series<T: Ordered> = series.Series<T>
+pub type Reading<T: Ordered> = series.Reading<T>

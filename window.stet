@@ -1,10 +1,10 @@
 // Counts the patterns in the latest places of a series, at several spacings at once.
 
-import ./definition { Feature, as_place, occurrences, occurrences_drop, occurrences_push, unbroken }
+import ./definition { Feature, occurrences, occurrences_drop, occurrences_push, unbroken }
 import ./pattern { Length, Spacing, is_unordered }
 import ./places { Places }
-import ./reading { Reading }
-import ./summary { Series, Summary, is_updated_up_to }
+import ./series { Reading, Series, as_place }
+import ./summary { Summary, is_updated_up_to }
 import ./tally { Tally }
 
 // The most places that a window holds. Every reading, NaN and marked gap takes one.
