@@ -1,8 +1,9 @@
 // Counts the patterns in a series of readings, at several spacings at once.
 
-import ./definition { Feature, is_head, is_tail, occurrences, occurrences_join, occurrences_push }
+import ./definition { Feature, is_head, is_tail, occurrences, occurrences_join }
 import ./pattern { Length, Spacing, is_unordered }
 import ./series { Reading, Series, as_place }
+import ./tallies { count_same_groups, is_updated_up_to, layout_of, record_last_groups, tally_at }
 import ./tally { Tally }
 
 // The pattern counts of a series. Its size depends on the length and spacings of the groups, and
@@ -84,21 +85,9 @@ pub fn Summary.push(edit self, take value: T) {
   @series = proof_only(Series<T> { items: @series.items + [some(reading)] })
   @readings += 1
   if @gaps == 0 and @head.size < @reach { @head.push(reading) }
-  spec latest = reading
   @tail.push(reading)
   prove is_tail(@tail, @series.items, @reach + 1)
-  for at, edit tally in @tallies {
-    invariant is_updated_up_to(at, @tallies, old @tallies, @series.items)
-
-    start = @tail.size - 1 - tally.span()
-    if start >= 0 { tally.record(@tail[start..]) }
-    prove every feature: Feature {
-      tally.recorded(feature) == occurrences(@series.items, tally.length, tally.spacing, feature)
-    } by {
-      occurrences_push(old @series.items, latest, @tail, tally.length, tally.spacing, feature)
-    }
-  }
-
+  record_last_groups(edit @tallies, @tail, proof_only(@series.items))
   drop_old_readings(edit @tail, @reach)
 }
 
@@ -133,8 +122,9 @@ pub fn Summary.join(edit self, later: Summary<T>) fails Mismatch {
 
   claim @layout() == (old self).layout()
 
-  if not @counts_same_groups(later) { fail Mismatch {} }
+  if not count_same_groups(@tallies, later.tallies) { fail Mismatch {} }
 
+  proof layout_settles_reach(self, later)
   @series = proof_only(Series<T> { items: @series.items + later.series.items })
   cut = @tail.size
   @tail.extend(later.head)
@@ -167,21 +157,12 @@ pub fn Summary.join(edit self, later: Summary<T>) fails Mismatch {
   @gaps += later.gaps
 }
 
-fn Summary.counts_same_groups(self, other: Summary<T>) -> Bool {
-  claim result == (@layout() == other.layout())
-  claim if result { @reach == other.reach }
-
-  @tallies.size == other.tallies.size and every at, tally in @tallies {
-    tally.length == other.tallies[at].length and tally.spacing == other.tallies[at].spacing
-  }
-}
-
 // Returns the counts at a spacing, or none if it isn't one of this summary's.
 pub fn Summary.at_spacing(self, spacing: Int) -> read Tally? {
   claim (result is none) == every tally in @tallies { tally.spacing != spacing }
   claim if result is some(tally) { tally.spacing == spacing and @tallies.has(tally) }
 
-  @tallies.first_where(tally => tally.spacing == spacing)
+  tally_at(@tallies, spacing)
 }
 
 // Drops the readings that no later group can reach. Waiting until they're half of the list keeps
@@ -191,20 +172,9 @@ fn drop_old_readings<T>(edit tail: List<T>, reach: Size) {
 }
 
 // The length and spacing of each tally.
-pub spec fn Summary.layout(self) -> [(Length, Spacing)] {
-  @tallies.map(tally => (tally.length, tally.spacing))
-}
+pub spec fn Summary.layout(self) -> [(Length, Spacing)] { layout_of(@tallies) }
 
-// Whether the first `done` tallies have caught up with a series, and the rest are as they were.
-internal spec fn is_updated_up_to<T: Ordered + Exact>(
-  done: Int,
-  tallies: [Tally],
-  before: [Tally],
-  series: [T?],
-) -> Bool {
-  tallies.size == before.size and every at, tally in tallies {
-    tally.length == before[at].length
-      and tally.spacing == before[at].spacing
-      and if at < done { tally.is_tally_of(series) } else { tally == before[at] }
-  }
+proof fn layout_settles_reach<T: Ordered + Copy + Owned>(a: Summary<T>, b: Summary<T>) {
+  require a.layout() == b.layout()
+  claim a.reach == b.reach
 }

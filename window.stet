@@ -1,10 +1,10 @@
 // Counts the patterns in the latest places of a series, at several spacings at once.
 
-import ./definition { Feature, occurrences, occurrences_drop, occurrences_push, unbroken }
 import ./pattern { Length, Spacing, is_unordered }
 import ./places { Places }
 import ./series { Reading, Series, as_place }
-import ./summary { Summary, is_updated_up_to }
+import ./summary { Summary }
+import ./tallies { count_same_groups, forget_first_groups, layout_of, record_last_groups, tally_at }
 import ./tally { Tally }
 
 // The most places that a window holds. Every reading, NaN and marked gap takes one.
@@ -126,7 +126,10 @@ pub fn Window.join(edit self, later: Window<T>) fails WindowMismatch {
 
   claim @layout() == (old self).layout()
 
-  if @length != later.length or @spacings() != later.spacings() { fail WindowMismatch {} }
+  // Unlike a summary, a window has a length even if it has no tallies.
+  if @length != later.length or not count_same_groups(@tallies, later.tallies) {
+    fail WindowMismatch {}
+  }
 
   // This window would have to hold some of the places that have left the later one.
   if later.width < @width and later.departed > 0 { fail WindowMismatch {} }
@@ -150,8 +153,6 @@ pub fn Window.join(edit self, later: Window<T>) fails WindowMismatch {
   @series = proof_only(Series<T> { items: old @series.items + later.series.items })
 }
 
-fn Window.spacings(self) -> List<Spacing> { @tallies.map(tally => tally.spacing) }
-
 // Adds a reading, or a gap for none, and pushes out the oldest place if there's no room.
 fn Window.push_place(edit self, take place: Reading<T>?) {
   proved require if place is some(value) { value == value }
@@ -159,7 +160,7 @@ fn Window.push_place(edit self, take place: Reading<T>?) {
   claim @layout() == (old self).layout()
 
   if @is_full() {
-    forget_first_groups(edit @tallies, @places)
+    forget_first_groups(edit @tallies, @places.first_run(), proof_only(@places.items()))
     if @places.first_run().is_empty() { @gaps -= 1 } else { @readings -= 1 }
     @places.drop_first()
     @departed += 1
@@ -168,58 +169,7 @@ fn Window.push_place(edit self, take place: Reading<T>?) {
   @series = proof_only(Series<T> { items: @series.items + [place] })
   if place is none { @gaps += 1 } else { @readings += 1 }
   @places.push(place)
-  record_last_groups(edit @tallies, @places)
-}
-
-// Takes out of each tally the group that starts at the earliest place, if there is one.
-fn forget_first_groups<T: Ordered + Copy + Owned>(edit tallies: List<Tally>, places: Places<T>) {
-  spec held = places.items()
-
-  proved require held.size > 0 and every tally in tallies { tally.is_tally_of(held) }
-  claim is_updated_up_to(tallies.size, tallies, old tallies, held[1..])
-
-  run = places.first_run()
-  for at, edit tally in tallies {
-    invariant is_updated_up_to(at, tallies, old tallies, held[1..])
-
-    prove every feature: Feature {
-      tally.recorded(feature)
-        == occurrences(held[1..], tally.length, tally.spacing, feature)
-          + if tally.span() < run.size {
-            occurrences(unbroken(run[..tally.span() + 1]), tally.length, tally.spacing, feature)
-          } else {
-            0
-          }
-    } by {
-      occurrences_drop(held, run, tally.length, tally.spacing, feature)
-    }
-
-    if tally.span() < run.size { tally.forget(run[..tally.span() + 1], proof_only(held[1..])) }
-  }
-}
-
-// Counts in each tally the group that ends at the latest place, if there is one.
-fn record_last_groups<T: Ordered + Copy + Owned>(edit tallies: List<Tally>, places: Places<T>) {
-  spec held = places.items()
-
-  proved require held.size > 0
-    and every tally in tallies { tally.is_tally_of(held[..held.size - 1]) }
-  claim is_updated_up_to(tallies.size, tallies, old tallies, held)
-
-  run = places.last_run()
-  for at, edit tally in tallies {
-    invariant is_updated_up_to(at, tallies, old tallies, held)
-
-    start = run.size - 1 - tally.span()
-    if start >= 0 { tally.record(run[start..]) }
-    prove every feature: Feature {
-      tally.recorded(feature) == occurrences(held, tally.length, tally.spacing, feature)
-    } by {
-      if held[held.size - 1] is some(value) {
-        occurrences_push(held[..held.size - 1], value, run, tally.length, tally.spacing, feature)
-      }
-    }
-  }
+  record_last_groups(edit @tallies, @places.last_run(), proof_only(@places.items()))
 }
 
 // Returns the counts at a spacing, or none if it isn't one of this window's.
@@ -227,15 +177,15 @@ pub fn Window.at_spacing(self, spacing: Int) -> read Tally? {
   claim (result is none) == every tally in @tallies { tally.spacing != spacing }
   claim if result is some(tally) { tally.spacing == spacing and @tallies.has(tally) }
 
-  @tallies.first_where(tally => tally.spacing == spacing)
+  tally_at(@tallies, spacing)
 }
 
 // Returns an ordinary summary of just the places that are held now, which it counts afresh.
 pub fn Window.summary(self) -> Summary<T> {
   claim identical(result.series.items, @series.items[@departed..])
-  claim result.layout() == @tallies.map(tally => (tally.length, tally.spacing))
+  claim result.layout() == layout_of(@tallies)
 
-  var summary = Summary<T>.new(@length, @spacings())
+  var summary = Summary<T>.new(@length, @tallies.map(tally => tally.spacing))
   var places = @places.latest_first(@readings + @gaps)
   while places.pop() is some(place) {
     invariant identical(summary.series.items + places.reversed(), @places.items())
