@@ -8,6 +8,7 @@ import ./definition {
   occurrences, occurrences_at_end, unbroken,
 }
 import ./pattern { Length, Pattern, Spacing, pattern_count }
+import ./series { has_no_nan }
 
 // Every group of a series that has no gap anywhere along it, from the earliest to the latest.
 pub spec fn groups_of<T: Exact>(series: [T?], length: Length, spacing: Spacing) -> [[T?]] {

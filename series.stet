@@ -18,3 +18,10 @@ pub spec fn as_place<T: Ordered>(value: T) -> Reading<T>? {
   reading = Reading { value }
   if reading == reading { some(reading) } else { none }
 }
+
+// Whether each reading of a series is equal to itself, as any value but a NaN is.
+pub spec fn has_no_nan<T: Ordered + Exact>(series: [T?]) -> Bool {
+  every place in series {
+    if place is some(value) { value == value }
+  }
+}

@@ -2,7 +2,7 @@
 
 import ./definition { Feature, is_head, is_tail, occurrences, occurrences_join }
 import ./pattern { Length, Spacing, is_unordered }
-import ./series { Reading, Series, as_place }
+import ./series { Reading, Series, as_place, has_no_nan }
 import ./tallies { count_same_groups, is_updated_up_to, layout_of, record_last_groups, tally_at }
 import ./tally { Tally }
 
@@ -26,9 +26,7 @@ pub type Summary<T: Ordered + Copy + Owned> {
 }
   // However a summary was put together, its counts are those of its whole series.
   claim every tally in @tallies { tally.is_tally_of(@series.items) }
-  claim every place in @series.items {
-    if place is some(value) { value == value }
-  }
+  claim has_no_nan(@series.items)
   claim @gaps == @series.items.count(place => place is none)
     and @readings + @gaps == @series.items.size
   claim every tally in @tallies { tally.span() <= @reach }

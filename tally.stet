@@ -13,6 +13,7 @@ import ./groups {
 import ./pattern {
   Length, Pattern, Spacing, count_flat_steps, has_tie, pattern_count, pattern_index,
 }
+import ./series { has_no_nan }
 
 // What to make of a group in which two readings are equal. `earlier_is_lower` is the rule of Bandt
 // and Pompe and of most other packages, under which a flat signal is always rising.

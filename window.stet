@@ -2,7 +2,7 @@
 
 import ./pattern { Length, Spacing, is_unordered }
 import ./places { Places }
-import ./series { Reading, Series, as_place }
+import ./series { Reading, Series, as_place, has_no_nan }
 import ./summary { Summary }
 import ./tallies { count_same_groups, forget_first_groups, layout_of, record_last_groups, tally_at }
 import ./tally { Tally }
@@ -33,9 +33,7 @@ pub type Window<T: Ordered + Copy + Owned> {
   claim every tally in @tallies {
     tally.length == @length and tally.is_tally_of(@places.items())
   }
-  claim every place in @places.items() {
-    if place is some(value) { value == value }
-  }
+  claim has_no_nan(@places.items())
   claim @gaps == @places.items().count(place => place is none)
     and @readings + @gaps == @places.items().size
 

@@ -153,10 +153,7 @@ pub proof fn occurrences_have_ranks<T: Ordered + Exact>(
   spec untied = occurrences(series, length, spacing, :shape(Shape { index, has_tie: false }))
   spec tied = occurrences(series, length, spacing, :shape(Shape { index, has_tie: true }))
 
-  require every place in series {
-    if place is some(value) { value == value }
-  }
-
+  require has_no_nan(series)
   require is_permutation(ranks, range_list(0, length)), index == index_of(unbroken(ranks))
 
   claim untied == count_ranked(groups, ranks, false)
@@ -175,9 +172,7 @@ pub proof fn groups_are_rankable<T: Ordered + Exact>(
   length: Length,
   spacing: Spacing,
 ) {
-  require every place in series {
-    if place is some(value) { value == value }
-  }
+  require has_no_nan(series)
 
   claim every group in groups_of(series, length, spacing) {
     group.size == length and is_rankable(group)
@@ -209,10 +204,7 @@ pub proof fn rises_add_up<T: Ordered + Exact>(
 ) {
   spec groups = groups_of(series, length, spacing)
 
-  require every place in series {
-    if place is some(value) { value == value }
-  }
-
+  require has_no_nan(series)
   require counts.size <= pattern_count(length)
   require every index in 0..counts.size {
     counts[index] == occurrences(series, length, spacing, :shape(Shape { index, has_tie }))

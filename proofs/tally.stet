@@ -21,9 +21,7 @@ pub proof fn steps_are_of_groups<T: Ordered + Exact>(tally: Tally, series: [T?])
   spec falls = groups.sum(group => falls_in(group))
 
   require tally.is_tally_of(series)
-  require every place in series {
-    if place is some(value) { value == value }
-  }
+  require has_no_nan(series)
 
   claim pattern_rises(tally.untied, tally.length) + pattern_rises(tally.tied, tally.length)
     == rises + tally.flat_steps
