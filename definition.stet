@@ -1,8 +1,15 @@
-// What the counts mean, for claims to refer to. A series is a list in which none stands for a gap.
+// What a tally counts, in the code's own terms: the groups under each pattern's index, added up one
+// place at a time. That makes it easy to prove that pushes and joins keep the counts right. But it
+// numbers patterns just as the code does, so it could share a mistake with it.
+//
+// So groups.stet has a second definition, in a user's terms, and that's the one to read and trust.
+// The lemmas in proofs/groups.stet and proofs/ranks.stet prove that the two agree.
+//
+// In a series, none stands for a gap.
 
 part proofs/definition
 
-import ./pattern { Length, Spacing }
+import ./pattern { Length, Pattern, Spacing, pattern_count }
 
 // The pattern that a group is counted under, and whether it has a tie.
 pub data Shape { index: Int, has_tie: Bool }
@@ -58,6 +65,11 @@ pub spec fn lehmer_code<T: Ordered + Exact>(
     + range_list(i + 1, length).count(j => is_below(stretch, j * spacing, i * spacing))
 }
 
+// The index of the pattern that a group is counted under.
+pub spec fn index_of<T: Ordered + Exact>(group: [T?]) -> Int {
+  lehmer_code(group, group.size, 1, group.size)
+}
+
 pub spec fn any_equal<T: Ordered + Exact>(stretch: [T?], length: Int, spacing: Int) -> Bool {
   any i in 0..length {
     any j in i + 1..length { is_equal(stretch, j * spacing, i * spacing) }
@@ -82,6 +94,15 @@ pub spec fn is_equal<T: Ordered + Exact>(series: [T?], i: Int, j: Int) -> Bool {
     and series[i] is some(a)
     and series[j] is some(b)
     and a == b
+}
+
+// The number of rising steps in the patterns that some counts stand for.
+pub spec fn pattern_rises(counts: [Size], length: Length) -> Int {
+  require counts.size <= pattern_count(length)
+
+  if counts.size == 0 { return 0 }
+  index = counts.size - 1
+  pattern_rises(counts[..index], length) + Pattern { length, index }.rises() * counts[index]
 }
 
 // The number of orders that some readings can be in.

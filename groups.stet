@@ -1,11 +1,18 @@
-// The groups of a series, as a user would describe them, for claims to refer to. These definitions
-// know nothing of how patterns are numbered or counted. In a series, none stands for a gap.
+// The groups of a series and their ranks, as a user would describe them. This is the definition
+// that a reader has to trust, since it's what the laws in proved.stet mean by a right count. It
+// knows nothing of how patterns are numbered or counted, so it can't share such a mistake with the
+// code. From definition.stet it only takes the comparisons `is_below`, `is_equal` and `any_equal`.
+//
+// That file defines the counts a second time, in a form that's easier to prove of the code, and
+// this module's lemmas prove that the two agree. Keep them apart, however alike they look.
+//
+// In a series, none stands for a gap.
 
 part proofs/groups, proofs/ranks
 
 import ./definition {
-  Feature, Shape, any_equal, equal_neighbors, factorial, is_below, is_equal, lehmer_code,
-  occurrences, occurrences_at_end, unbroken,
+  Feature, Shape, any_equal, equal_neighbors, factorial, index_of, is_below, is_equal, lehmer_code,
+  occurrences, occurrences_at_end, pattern_rises, unbroken,
 }
 import ./pattern { Length, Pattern, Spacing, pattern_count }
 import ./series { has_no_nan }
@@ -27,6 +34,11 @@ pub spec fn group_at<T: Exact>(series: [T?], start: Int, length: Length, spacing
 
 pub spec fn place_at<T: Exact>(series: [T?], at: Int) -> T? {
   if 0 <= at < series.size { series[at] } else { none }
+}
+
+// Whether a group has no gap and no NaN.
+pub spec fn is_rankable<T: Ordered + Exact>(group: [T?]) -> Bool {
+  every i in 0..group.size { is_equal(group, i, i) }
 }
 
 // Whether any two readings of a group are equal.

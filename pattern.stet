@@ -1,11 +1,10 @@
 // The order of a small group of readings, such as low, high, middle.
 
 import ./definition {
-  any_equal, equal_neighbors, factorial, is_below, is_equal, lehmer_code, unbroken,
+  any_equal, equal_neighbors, factorial, index_of, is_below, is_equal, lehmer_code, unbroken,
 }
 import ./groups {
-  index_of, index_stands_for_ranks, is_rankable, is_tied, ranks_of, ranks_rank_themselves,
-  take_rank,
+  index_stands_for_ranks, is_rankable, is_tied, ranks_of, ranks_rank_themselves, take_rank,
 }
 
 // The number of readings in a group. A tally has two counters for each of the length! patterns,

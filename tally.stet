@@ -3,12 +3,13 @@
 part measures, missing, proofs/tally
 
 import ./definition {
-  Feature, Shape, factorial, occurrences, occurrences_across, occurrences_cut, unbroken,
+  Feature, Shape, factorial, index_of, occurrences, occurrences_across, occurrences_cut,
+  pattern_rises, unbroken,
 }
 import ./groups {
   counts_add_up, falls_in, flat_steps_are_of_ties, flat_steps_in, groups_are_rankable, groups_of,
-  index_in_range, index_of, is_tied, occurrences_are_groups, pattern_rises, rises_add_up,
-  rises_below_all, rises_in, steps_add_up,
+  index_in_range, is_tied, occurrences_are_groups, rises_add_up, rises_below_all, rises_in,
+  steps_add_up,
 }
 import ./pattern {
   Length, Pattern, Spacing, count_flat_steps, has_tie, pattern_count, pattern_index,

@@ -2,10 +2,6 @@
 
 part of groups
 
-pub spec fn index_of<T: Ordered + Exact>(group: [T?]) -> Int {
-  lehmer_code(group, group.size, 1, group.size)
-}
-
 pub spec fn has_shape<T: Ordered + Exact>(group: [T?], shape: Shape) -> Bool {
   shape.index == index_of(group) and shape.has_tie == is_tied(group)
 }
@@ -183,15 +179,6 @@ pub proof fn groups_are_rankable<T: Ordered + Exact>(
       is_rankable(group_at(series, start, length, spacing))
     }
   }
-}
-
-// The number of rising steps in the patterns that some counts stand for.
-pub spec fn pattern_rises(counts: [Size], length: Length) -> Int {
-  require counts.size <= pattern_count(length)
-
-  if counts.size == 0 { return 0 }
-  index = counts.size - 1
-  pattern_rises(counts[..index], length) + Pattern { length, index }.rises() * counts[index]
 }
 
 // Weighing each pattern's count by its rises gives the ranked rises in the groups themselves.

@@ -95,11 +95,6 @@ pub proof fn index_stands_for_ranks<T: Ordered + Exact>(group: [T?], ranks: [Int
   }
 }
 
-// Whether a group has no gap and no NaN.
-pub spec fn is_rankable<T: Ordered + Exact>(group: [T?]) -> Bool {
-  every i in 0..group.size { is_equal(group, i, i) }
-}
-
 // Whether `is_lower` puts all of a group's readings in one line.
 spec fn is_in_order<T: Ordered + Exact>(group: [T?]) -> Bool {
   (every i in 0..group.size {
