@@ -4,9 +4,8 @@
 import ./definition { Feature, are_ordered_alike, occurrences, occurrences_alike, occurrences_gap }
 import ./groups { count_ranked, falls_in, groups_of, is_tied, occurrences_have_ranks, rises_in }
 import ./series { Reading, as_place }
-import ./tally {
-  is_balance, meets_risk, one_tally_per_series, steps_are_of_groups, totals_are_groups,
-}
+import ./tallies { same_series_same_tallies }
+import ./tally { is_balance, meets_risk, steps_are_of_groups, totals_are_groups }
 
 // Without this import, updown.stet is also proved as a program of its own. That one never makes a
 // Summary of any type, so it reports the proof steps in the generic methods as not proved.
@@ -191,7 +190,8 @@ fn joining_matches_one_pass<T: Ordered + Copy + Owned>(
   }
 
   one_pass = Summary.of(values, length, spacings)
-  proof_only(have_same_counts(joined.tallies, one_pass.tallies))
+  proof same_series_same_tallies(joined.tallies, one_pass.tallies, joined.series.items)
+  proof_only(joined.tallies == one_pass.tallies)
 }
 
 // Any strictly increasing transformation leaves every count unchanged, even if it changes the type.
@@ -215,9 +215,11 @@ fn only_order_matters<T: Ordered + Copy + Owned, U: Ordered + Copy + Owned>(
     } by {
       occurrences_alike(ours.series.items, theirs.series.items, length, spacing, feature)
     }
+
+    same_series_same_tallies(ours.tallies, theirs.tallies, ours.series.items)
   }
 
-  proof_only(have_same_counts(ours.tallies, theirs.tallies))
+  proof_only(ours.tallies == theirs.tallies)
 }
 
 // No pattern spans a gap, so the counts are just those of its two sides.
@@ -266,9 +268,7 @@ fn a_window_is_its_latest_places<T: Ordered + Copy + Owned>(
 
   is_full = window.is_full()
   proof if is_of_latest {
-    prove every at in 0..window.tallies.size { window.tallies[at] == fresh.tallies[at] } by {
-      one_tally_per_series(window.tallies[at], fresh.tallies[at], latest)
-    }
+    same_series_same_tallies(window.tallies, fresh.tallies, latest)
   }
 
   proof_only(
@@ -301,14 +301,11 @@ fn joined_windows_match_one_pass<T: Ordered + Copy + Owned>(
   }
 
   one_pass = Window.of(values, length, spacings, width)
-  prove every at in 0..joined.tallies.size { joined.tallies[at] == one_pass.tallies[at] } by {
-    one_tally_per_series(
-      joined.tallies[at],
-      one_pass.tallies[at],
-      joined.series.items[joined.departed..],
-    )
-  }
-
+  proof same_series_same_tallies(
+    joined.tallies,
+    one_pass.tallies,
+    joined.series.items[joined.departed..],
+  )
   proof_only(
     identical(joined.series.items, one_pass.series.items)
       and joined.width == width
@@ -345,12 +342,6 @@ fn laws_for<T: Ordered + Copy + Owned, U: Ordered + Copy + Owned>(values: [T], o
   pattern = Pattern.like(values.first_items(3)) else return
   _ = counts_are_of_real_ranks(summary, 0, pattern, :left_out)
   _ = missing_patterns_need_evidence(summary, 0, pattern, 100)
-}
-
-spec fn have_same_counts(ours: [Tally], theirs: [Tally]) -> Bool {
-  ours.size == theirs.size and every at, tally in ours {
-    every feature: Feature { tally.recorded(feature) == theirs[at].recorded(feature) }
-  }
 }
 
 spec fn keeps_order<T: Ordered + Exact, U: Ordered + Exact>(values: [T], transformed: [U]) -> Bool {

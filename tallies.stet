@@ -4,7 +4,7 @@ import ./definition {
   Feature, is_head, is_tail, occurrences, occurrences_drop, occurrences_push, unbroken,
 }
 import ./pattern { Length, Spacing }
-import ./tally { Tally }
+import ./tally { Tally, one_tally_per_series }
 
 // Returns the first tally that has a spacing, or none if there isn't one.
 internal fn tally_at(tallies: [Tally], spacing: Int) -> read Tally? {
@@ -98,5 +98,20 @@ internal spec fn is_updated_up_to<T: Ordered + Exact>(
     tally.length == before[at].length
       and tally.spacing == before[at].spacing
       and if at < done { tally.is_tally_of(series) } else { tally == before[at] }
+  }
+}
+
+internal proof fn same_series_same_tallies<T: Ordered + Exact>(
+  ours: [Tally],
+  theirs: [Tally],
+  series: [T?],
+) {
+  require layout_of(ours) == layout_of(theirs)
+  require every tally in ours { tally.is_tally_of(series) }
+  require every tally in theirs { tally.is_tally_of(series) }
+  claim ours == theirs
+
+  prove every at in 0..ours.size { ours[at] == theirs[at] } by {
+    one_tally_per_series(ours[at], theirs[at], series)
   }
 }
