@@ -66,6 +66,7 @@ fn played_backward(counts: [Int], length: Length) -> List<Int> {
       any each in backward { each > 0 }
     }
 
+    // This only saves time, since reversing a pattern is slow and most may never occur.
     if count > 0 { backward[Pattern { length, index }.reversed().index] = count }
   }
 
@@ -98,6 +99,7 @@ fn count_rises(counts: [Size], length: Length) -> Int {
 
   var rises = 0
   for index, count in counts {
+    // This only saves time, since finding a pattern's rises is slow and most may never occur.
     if count > 0 { rises += Pattern { length, index }.rises() * count }
   }
 

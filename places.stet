@@ -1,4 +1,9 @@
 // A queue of places, each of which is a reading or a gap.
+//
+// Users of the package can't reach a Places, so its methods needn't be `internal`, as Tally's
+// helpers are. They're `pub` because a release has to prove the `proved require` of a `pub`
+// function. That's what makes a user's release prove the claims behind it for their own type of
+// reading. With `internal`, a program with no claims would release sooner, but prove none of them.
 
 part proofs/places
 

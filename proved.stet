@@ -1,5 +1,10 @@
 // Laws about what a user gets from several calls. Each makes the real calls, and returns whether
 // the law held. This file is only here for its proofs, and the package's users can't import it.
+//
+// `stet prove` prints "Not proved, since this program doesn't build their code" for some steps.
+// That isn't a hole. It also proves the demo and each program in test/ by itself, and one that
+// never makes a Window, say, has no type to prove a window's steps for. `laws_for_common_types`
+// makes every generic call, so all the steps are proved here, as `stet prove proved.stet` shows.
 
 import ./definition { Feature, are_ordered_alike, occurrences, occurrences_alike, occurrences_gap }
 import ./groups { count_ranked, falls_in, groups_of, is_tied, occurrences_have_ranks, rises_in }
@@ -7,8 +12,7 @@ import ./series { Reading, as_place }
 import ./tallies { same_series_same_tallies }
 import ./tally { is_balance, meets_risk, steps_are_of_groups, totals_are_groups }
 
-// Without this import, updown.stet is also proved as a program of its own. That one never makes a
-// Summary of any type, so it reports the proof steps in the generic methods as not proved.
+// Without this import, updown.stet would be proved by itself too, with no type for any step.
 import ./updown { Length, Odds, Pattern, Spacing, Summary, Tally, Ties, Width, Window }
 
 // The laws below rank the readings in a series. Each of those holds the value that the caller gave,

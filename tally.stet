@@ -41,6 +41,9 @@ pub type Tally {
 
 Tally is Equal
 
+// Users of the package can call any `pub` method of a Tally, so those that make or change one are
+// `internal`.
+
 internal fn Tally.new(length: Length, spacing: Spacing) -> Tally {
   claim result.length == length and result.spacing == spacing
   claim every feature: Feature { result.recorded(feature) == 0 }
@@ -83,6 +86,10 @@ internal fn Tally.record<T: Ordered>(edit self, stretch: [T]) {
 }
 
 // Undoes `record` of the same readings, which leaves the counts of the rest of a series.
+//
+// Adding any group keeps a tally's claims true, but taking out one that was never recorded could
+// leave more flat steps than the tied groups can have. So the caller has to prove that the tally
+// holds this group and those of `rest`, which is only for that proof and costs nothing at run time.
 internal fn Tally.forget<T: Ordered>(edit self, stretch: [T], rest: ProofOnly<List<T?>>) {
   require stretch.size == @span() + 1
   proved require every feature: Feature {
