@@ -3,9 +3,9 @@
 
 import random
 import updown { Length, Pattern, Spacing, Tally, Ties }
+import ./helpers { Level, ShortLength, ShortSpacing, summarize, with_gaps }
 import ./model {
-  Counts, Level, ShortLength, ShortSpacing, factorial, model_balance, model_counts, summarize,
-  with_gaps,
+  Counts, counts_to_score, distance, entropy_in_base, factorial, model_balance, model_counts, total,
 }
 
 test "a tally's answers match the model" (
@@ -53,13 +53,6 @@ fn expect_answers(places: [Int?], others: [Int?], length: Length, spacing: Spaci
   expect_close(tally.time_asymmetry(), distance(forward, backward))
 }
 
-// There's nothing to score if more than half of the groups would be left out.
-fn counts_to_score(places: [Int?], length: Length, spacing: Spacing, ties: Ties) -> Counts {
-  counts = model_counts(places, length, spacing, ties)
-  groups = total(model_counts(places, length, spacing, :earlier_is_lower))
-  if 2 * total(counts) < groups { Counts() } else { counts }
-}
-
 fn expect_shares(tally: Tally, expected: Counts, ties: Ties) {
   counts = tally.counts(ties)
   expect counts.size == factorial(tally.length) and counts.count(n => n != 0) == expected.size
@@ -82,22 +75,4 @@ fn expect_shares(tally: Tally, expected: Counts, ties: Ties) {
 fn expect_close(score: F64?, expected: F64?) {
   expect (score is none) == (expected is none)
   if score is some(a) and expected is some(b) { expect (a - b).abs() <= 1e-12 }
-}
-
-fn total(counts: Counts) -> Int { counts.values().sum() }
-
-fn share_of(counts: Counts, ranks: [Int]) -> F64 {
-  F64(counts.get(ranks) else 0) / F64(total(counts))
-}
-
-fn entropy_in_base(base: F64, counts: Counts) -> F64? {
-  if counts.is_empty() { return none }
-  shares = counts.keys().map(ranks => share_of(counts, ranks))
-  -shares.sum(share => share * share.ln()) / base.ln()
-}
-
-fn distance(a: Counts, b: Counts) -> F64? {
-  if a.is_empty() or b.is_empty() { return none }
-  in_either = Set.of(a.keys() + b.keys()).keys()
-  in_either.sum(ranks => (share_of(a, ranks) - share_of(b, ranks)).abs()) / 2.0
 }

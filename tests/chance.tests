@@ -2,7 +2,8 @@
 
 import random
 import updown { Length }
-import ./model { factorial, tally_of }
+import ./helpers { tally_of }
+import ./model { factorial }
 
 // The means over many series of noise, of the asymmetry and of what the rule expects.
 type Trial { asymmetry: F64, rule: F64 }

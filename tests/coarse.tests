@@ -1,7 +1,7 @@
 // The scores of readings that are rounded or stuck, so that many of their groups are tied.
 
 import updown { Summary }
-import ./model { summarize, tally_of }
+import ./helpers { summarize, tally_of }
 
 // A climb that's too slow to change each reading, and then a quick drop, 100 times over.
 fn coarse_sawtooth() -> List<Int> {

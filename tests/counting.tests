@@ -1,5 +1,5 @@
 import updown { Pattern, Summary }
-import ./model { Level, ShortLength, ShortSpacing, expect_counts }
+import ./helpers { Level, ShortLength, ShortSpacing, expect_counts, grade_of }
 
 // This series and its counts are from Bandt and Pompe's paper of 2002.
 test "the published example has the published counts" {
@@ -37,10 +37,6 @@ test "counts match the model" (levels: [Level], length: ShortLength, spacing: Sh
   expect_counts(Summary.of(values, length, [1, spacing]), values.map(value => some(value)))
 }
 
-data Grade { band: Int, step: Int }
-
-Grade is Ordered
-
 test "an increasing transformation changes no count" (
   levels: [Level],
   steps: [u8; 16],
@@ -53,7 +49,7 @@ test "an increasing transformation changes no count" (
   expect Summary.of(levels.map(level => F64(level).exp()), length, [1, 2]).tallies == tallies
   expect Summary.of(levels.map(level => level.zero_pad(2)), length, [1, 2]).tallies == tallies
 
-  grades = levels.map(level => Grade { band: level / 4, step: level % 4 })
+  grades = levels.map(grade_of)
   expect Summary.of(grades, length, [1, 2]).tallies == tallies
 }
 

@@ -1,7 +1,8 @@
 import sim
 import tasks
 import updown { Mismatch, Pattern, Summary, Ties }
-import ./model { Level, even_mix, factorial, is_mostly_tied, tally_of }
+import ./helpers { Level, even_mix, is_mostly_tied, tally_of }
+import ./model { factorial }
 
 // Each doubling adds a copy of the whole series after a gap.
 fn doubled(values: [Int], times: Int) -> Summary<Int> {
@@ -66,14 +67,8 @@ test "a pattern or a tally of another length panics" {
 
 test "one group of each pattern scores 1, and one of every other pattern scores a bit less" {
   length = each(2..=7)
-  var all = Summary<Int>.new(length, [1]), half = Summary<Int>.new(length, [1])
-  for pattern in Pattern.all(length) {
-    all.extend(pattern.ranks())
-    all.push_gap()
-    if pattern.index % 2 == 0 { half.extend(pattern.ranks()) }
-    half.push_gap()
-  }
-
+  all = even_mix(length)
+  half = even_mix(length, stride: 2)
   bits = F64(Pattern.all(length).size).log2()
   expect all.tallies[0].missing() == :all_seen
   expect all.tallies[0].entropy() is some(even) and 1.0 - 1e-12 <= even <= 1.0

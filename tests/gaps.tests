@@ -1,5 +1,5 @@
 import updown { Summary }
-import ./model { Level, ShortLength, ShortSpacing, expect_counts, summarize, with_gaps }
+import ./helpers { Level, ShortLength, ShortSpacing, expect_counts, summarize, with_gaps }
 
 test "a drop across a gap isn't a fall" {
   expect summarize([7, 8, 9, none, 1, 2], 2, [1]).tallies[0].counts() == [3, 0]

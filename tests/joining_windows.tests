@@ -1,7 +1,7 @@
 import sim
 import tasks
 import updown { Spacing, Window, WindowMismatch }
-import ./model {
+import ./helpers {
   Level, ShortLength, ShortSpacing, ShortWidth, expect_counts, expect_window, listed, slide,
   with_gaps,
 }

@@ -1,5 +1,5 @@
 import updown { Spacing, Window }
-import ./model {
+import ./helpers {
   Level, ShortLength, ShortSpacing, ShortWidth, expect_counts, listed, slide, summarize, with_gaps,
 }
 

@@ -1,6 +1,6 @@
 import random
 import updown { Summary }
-import ./model { Level, ShortLength, is_mostly_tied, tally_of }
+import ./helpers { Level, ShortLength, is_mostly_tied, tally_of }
 
 // Bandt and Pompe give 0.918 and 1.522 bits.
 test "the published example has the published entropies" {

@@ -1,6 +1,7 @@
 import random
 import updown { Length, Odds, Pattern, Summary }
-import ./model { ShortLength, even_mix, factorial, listed, tally_of }
+import ./helpers { ShortLength, even_mix, listed, tally_of }
+import ./model { factorial }
 
 fn ramp(size: Size) -> List<Int> { List.filled_by(size, i => i) }
 

@@ -1,82 +1,7 @@
-// A slow, plain way to count patterns, which ranks a group by sorting it.
+// A slow, plain way to count and score patterns, which ranks a group by sorting it. It never calls
+// the package, so that the two can't share a mistake.
 
-import updown { Length, Pattern, Spacing, Summary, Tally, Ties, Width, Window }
-
-// These are small so that generated series have many groups, with and without ties.
-pub type Level = Int where 0 <= it <= 15
-pub type ShortLength = Int where 2 <= it <= 5
-pub type ShortSpacing = Int where 1 <= it <= 4
-pub type ShortWidth = Int where 1 <= it <= 20
-
-// Turns generated levels into places, in which none stands for a gap.
-pub fn with_gaps(levels: [Level]) -> List<Int?> {
-  levels.map(level => if level == 7 { none } else { some(Int(level)) })
-}
-
-pub fn summarize(places: [Int?], length: Length, spacings: [Spacing]) -> Summary<Int> {
-  var summary = Summary<Int>.new(length, spacings)
-  for place in places {
-    if place is some(value) { summary.push(value) } else { summary.push_gap() }
-  }
-
-  summary
-}
-
-pub fn slide(places: [Int?], length: Length, spacings: [Spacing], width: Width) -> Window<Int> {
-  var window = Window<Int>.new(length, spacings, width)
-  for place in places {
-    if place is some(value) { window.push(value) } else { window.push_gap() }
-  }
-
-  window
-}
-
-// Counts the groups of neighbors.
-pub fn tally_of<T: Ordered + Copy + Owned>(values: [T], length: Length) -> Tally {
-  Summary.of(values, length, [1]).tallies[0]
-}
-
-pub fn is_mostly_tied(tally: Tally) -> Bool { tally.tied_groups() > tally.untied_groups() }
-
-// Has one group of each pattern.
-pub fn even_mix(length: Length) -> Summary<Int> {
-  var summary = Summary<Int>.new(length, [1])
-  for pattern in Pattern.all(length) {
-    summary.extend(pattern.ranks())
-    summary.push_gap()
-  }
-
-  summary
-}
-
-// Checks every count of a summary of some places, and the balance of its steps.
-pub fn expect_counts(summary: Summary<Int>, places: [Int?]) {
-  expect summary.gaps == places.count(place => place is none)
-  expect summary.readings + summary.gaps == places.size
-  for tally in summary.tallies {
-    expect tally.rise_balance() == model_balance(places, tally.length, tally.spacing)
-    for ties in Ties.all {
-      expected = model_counts(places, tally.length, tally.spacing, ties)
-      expect tally.counts(ties)
-        == Pattern.all(tally.length).map(pattern => expected.get(pattern.ranks()) else 0)
-    }
-  }
-}
-
-// Checks that a window is that of all the places that it was given. Equal tallies answer alike.
-pub fn expect_window(window: Window<Int>, places: [Int?], length: Length, spacings: [Spacing]) {
-  held = places.last_items(window.width)
-  fresh = summarize(held, length, spacings)
-  expect window.tallies == fresh.tallies
-  expect window.readings == fresh.readings and window.gaps == fresh.gaps
-  expect window.departed == places.size - held.size
-  expect window.is_full() == (places.size >= window.width)
-}
-
-// The patterns that occur in groups without ties, each with its count, as in "012: 2, 120: 1".
-pub fn listed(tally: Tally) -> Text {
-  tally.seen().map(pattern => "{pattern}: {tally.count(pattern)}").join(", ")
-}
+import updown { Ties }
 
 // How many groups had each list of ranks. Those that never occur aren't in it.
 pub type Counts = Map<List<Int>, Int>
@@ -123,6 +48,31 @@ fn ranks_by_sorting(group: [Int]) -> List<Int> {
   }
 
   ranks
+}
+
+// There's nothing to score if more than half of the groups would be left out.
+pub fn counts_to_score(places: [Int?], length: Int, spacing: Int, ties: Ties) -> Counts {
+  counts = model_counts(places, length, spacing, ties)
+  groups = total(model_counts(places, length, spacing, :earlier_is_lower))
+  if 2 * total(counts) < groups { Counts() } else { counts }
+}
+
+pub fn total(counts: Counts) -> Int { counts.values().sum() }
+
+fn share_of(counts: Counts, ranks: [Int]) -> F64 {
+  F64(counts.get(ranks) else 0) / F64(total(counts))
+}
+
+pub fn entropy_in_base(base: F64, counts: Counts) -> F64? {
+  if counts.is_empty() { return none }
+  shares = counts.keys().map(ranks => share_of(counts, ranks))
+  -shares.sum(share => share * share.ln()) / base.ln()
+}
+
+pub fn distance(a: Counts, b: Counts) -> F64? {
+  if a.is_empty() or b.is_empty() { return none }
+  in_either = Set.of(a.keys() + b.keys()).keys()
+  in_either.sum(ranks => (share_of(a, ranks) - share_of(b, ranks)).abs()) / 2.0
 }
 
 pub fn factorial(n: Int) -> Int {

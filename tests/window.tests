@@ -1,7 +1,8 @@
 import random
 import updown { Pattern, Spacing, Summary, Width, Window }
-import ./model {
-  Level, ShortLength, ShortSpacing, ShortWidth, expect_window, listed, slide, tally_of, with_gaps,
+import ./helpers {
+  Level, ShortLength, ShortSpacing, ShortWidth, expect_window, grade_of, listed, slide, tally_of,
+  with_gaps,
 }
 
 test "a full window lets its oldest reading go, and the group that it starts" {
@@ -141,10 +142,6 @@ test "a long series leaves no trace, at every length" {
   expect_window(slide(places, length, [1, 7], 500), places, length, [1, 7])
 }
 
-data Grade { band: Int, step: Int }
-
-Grade is Ordered
-
 test "a window takes any type of reading, and only their order matters" (
   levels: [Level],
   width: ShortWidth,
@@ -153,7 +150,7 @@ test "a window takes any type of reading, and only their order matters" (
   expect Window.of(levels.map(level => F64(level).exp()), 3, [1, 2], width).tallies == tallies
   expect Window.of(levels.map(level => level.zero_pad(2)), 3, [1, 2], width).tallies == tallies
 
-  grades = levels.map(level => Grade { band: level / 4, step: level % 4 })
+  grades = levels.map(grade_of)
   expect Window.of(grades, 3, [1, 2], width).tallies == tallies
 }
 
