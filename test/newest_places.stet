@@ -1,6 +1,7 @@
 // Looks at the newest few places of a wide window many times, which has to be quick.
 
 import updown { Window }
+import ./support/listing { listed }
 
 fn main() -> u8 {
   is_right = looks_quickly(3.0, "100 readings, 0 gaps, 1199900 left, 012: 50, 120: 24, 201: 24")
@@ -27,7 +28,6 @@ fn looks_quickly(fourth: F64, expected: Str) -> Bool {
 }
 
 fn describe(window: Window<F64>) -> Text {
-  tally = window.tallies[0]
-  counts = tally.seen().map(pattern => "{pattern}: {tally.count(pattern)}").join(", ")
+  counts = listed(window.tallies[0])
   "{window.readings} readings, {window.gaps} gaps, {window.departed} left, {counts}"
 }

@@ -1,6 +1,7 @@
 // Slides a window of a million places over ten million readings, and asks about it after each.
 
 import updown { Pattern, Window }
+import ./support/listing { listed }
 
 fn main() -> u8 {
   started = Clock.monotonic()
@@ -15,8 +16,7 @@ fn main() -> u8 {
   }
 
   took = Clock.monotonic() - started
-  tally = window.tallies[0]
-  counts = tally.seen().map(pattern => "{pattern}: {tally.count(pattern)}").join(", ")
+  counts = listed(window.tallies[0])
   Console.print("{window.departed} places left in {took}, and it holds {counts}")
 
   is_right = window.departed == 9_000_000

@@ -81,8 +81,3 @@ pub fn expect_window(window: Window<Int>, places: [Int?], length: Length, spacin
   expect window.departed == places.size - held.size
   expect window.is_full() == (places.size >= window.width)
 }
-
-// The patterns that occur in groups without ties, each with its count, as in "012: 2, 120: 1".
-pub fn listed(tally: Tally) -> Text {
-  tally.seen().map(pattern => "{pattern}: {tally.count(pattern)}").join(", ")
-}

@@ -1,6 +1,7 @@
 import random
 import updown { Mismatch, Spacing, Summary }
-import ./helpers { Level, ShortLength, ShortSpacing, expect_counts, listed, summarize, with_gaps }
+import /test/support/listing { listed }
+import ./helpers { Level, ShortLength, ShortSpacing, expect_counts, summarize, with_gaps }
 
 test "a series can be cut at any two points, and joined in either order" {
   places: List<Int?> = [3, 1, 4, 1, 5, 9, 2, none, 6, 5, 3, 5, 8, 9, 7, 9, 3, 2, none]

@@ -1,9 +1,9 @@
 import sim
 import tasks
 import updown { Spacing, Window, WindowMismatch }
+import /test/support/listing { listed }
 import ./helpers {
-  Level, ShortLength, ShortSpacing, ShortWidth, expect_counts, expect_window, listed, slide,
-  with_gaps,
+  Level, ShortLength, ShortSpacing, ShortWidth, expect_counts, expect_window, slide, with_gaps,
 }
 
 test "joined windows are the window of one pass, even if a later one has let places go" {

@@ -1,6 +1,7 @@
 import updown { Spacing, Window }
+import /test/support/listing { listed }
 import ./helpers {
-  Level, ShortLength, ShortSpacing, ShortWidth, expect_counts, listed, slide, summarize, with_gaps,
+  Level, ShortLength, ShortSpacing, ShortWidth, expect_counts, slide, summarize, with_gaps,
 }
 
 test "a window and its summary go their own ways" {

@@ -1,6 +1,7 @@
 import random
 import updown { Length, Odds, Pattern, Summary }
-import ./helpers { ShortLength, even_mix, listed, tally_of }
+import /test/support/listing { listed }
+import ./helpers { ShortLength, even_mix, tally_of }
 import ./model { factorial }
 
 fn ramp(size: Size) -> List<Int> { List.filled_by(size, i => i) }

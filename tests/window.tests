@@ -1,8 +1,8 @@
 import random
 import updown { Pattern, Spacing, Summary, Width, Window }
+import /test/support/listing { listed }
 import ./helpers {
-  Level, ShortLength, ShortSpacing, ShortWidth, expect_window, grade_of, listed, slide, tally_of,
-  with_gaps,
+  Level, ShortLength, ShortSpacing, ShortWidth, expect_window, grade_of, slide, tally_of, with_gaps,
 }
 
 test "a full window lets its oldest reading go, and the group that it starts" {
