@@ -1,5 +1,9 @@
+// Which groups a summary counts, and under which patterns.
+
+import sim
+import tasks
 import updown { Pattern, Summary }
-import ./helpers { Level, ShortLength, ShortSpacing, expect_counts, grade_of }
+import ./helpers { Level, ShortLength, ShortSpacing, expect_counts, grade_of, tally_of }
 
 // This series and its counts are from Bandt and Pompe's paper of 2002.
 test "the published example has the published counts" {
@@ -26,6 +30,8 @@ test "a flat signal only rises if the caller asks for that rule" {
   expect tally.counts() == [0, 0, 0, 0, 0, 0]
   expect tally.counts(:earlier_is_lower) == [2, 0, 0, 0, 0, 0]
 }
+
+test "zero ties with negative zero" { expect tally_of([-0.0, 0.0, -0.0], 2).tied_groups() == 2 }
 
 test "spacings may be absent, repeated or wider than any series" {
   expect Summary.of([1, 2, 3], 2, []).tallies.is_empty()
@@ -62,4 +68,17 @@ test "the example in the README gives what it says" {
   tally = summary.tallies[0]
   expect Pattern.like([5, 9, 1]) is some(peak) and "{peak}" == "120" and tally.count(peak) == 2
   expect tally.entropy()?.to_fixed(2) == "0.59" and tally.missing() == :too_early(147)
+}
+
+test "the smallest and largest readings are only compared" {
+  ints = [Int.min_value(), Int.max_value(), Int.max_value() - 1, Int.min_value() + 1]
+  floats = [-F64.max_value(), F64.infinity(), F64.max_value(), F64.from_bits(1)]
+  expect "{tally_of(ints, 4).seen()}" == "[0321]" and tally_of(floats, 4) == tally_of(ints, 4)
+}
+
+test "a pattern or a tally of another length panics" {
+  sim.allow_panics(2)
+  tally = tally_of([1, 2, 3], 3)
+  expect tasks.isolated(() => tally.count(Pattern.all(2)[0])) fails tasks.StopReport { .. }
+  expect tasks.isolated(() => tally.distance(tally_of([1, 2], 2))) fails tasks.StopReport { .. }
 }

@@ -1,3 +1,5 @@
+// No group reaches across a marked gap or a NaN.
+
 import updown { Summary }
 import ./helpers { Level, ShortLength, ShortSpacing, expect_counts, summarize, with_gaps }
 
@@ -13,6 +15,11 @@ test "a NaN is a gap, and an infinity is a reading" {
   summary = Summary.of([1.0, F64.infinity(), 0.0 / 0.0, -F64.infinity(), 0.0], 2, [1])
   expect summary.readings == 4 and summary.gaps == 1
   expect summary.tallies[0].counts(:earlier_is_lower) == [2, 0]
+}
+
+test "a value that holds a NaN is a gap" {
+  summary = Summary.of([(1, 0.0), (2, 0.0 / 0.0), (3, 0.0), (4, 0.0)], 2, [1])
+  expect summary.gaps == 1 and summary.tallies[0].counts(:earlier_is_lower) == [1, 0]
 }
 
 test "counts with gaps match the model" (

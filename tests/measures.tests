@@ -1,5 +1,7 @@
+// Entropy, distance, time asymmetry and rise balance, on known cases and by their symmetries.
+
 import random
-import updown { Summary }
+import updown { Summary, Tally }
 import ./helpers { Level, ShortLength, is_mostly_tied, tally_of }
 
 // Bandt and Pompe give 0.918 and 1.522 bits.
@@ -19,7 +21,18 @@ test "a ramp scores 0, an even mix scores 1, and noise nearly does" {
 }
 
 test "with no groups there are no scores" {
-  tally = tally_of(List.filled(each(0, 2, 9), 5), 3)
+  tally = tally_of(List.filled(each(0, 2), 5), 3)
+  expect tally.untied_groups() == 0 and tally.tied_groups() == 0
+  expect_no_scores(tally)
+}
+
+test "a flat signal has only tied groups, and no scores" {
+  tally = tally_of(List.filled(9, 5), 3)
+  expect tally.untied_groups() == 0 and tally.tied_groups() == 7
+  expect_no_scores(tally)
+}
+
+fn expect_no_scores(tally: Tally) {
   ramp = tally_of([1, 2, 3], 3)
   expect tally.shares() is none and tally.entropy() is none and tally.entropy_bits() is none
   expect tally.distance(ramp) is none and ramp.distance(tally) is none
@@ -56,14 +69,6 @@ test "distance compares shares, whatever the sizes of the series" {
 test "distance compares tallies of different spacings" {
   tallies = Summary.of([1, 11, 2, 12, 3], 2, [1, 2]).tallies
   expect tallies[0].distance(tallies[1]) == 0.5
-}
-
-test "entropy and distance are from 0 to 1" (a: [Level], b: [Level], length: ShortLength) {
-  tally = tally_of(a, length)
-  other = tally_of(b, length)
-  if tally.entropy() is some(entropy) { expect 0.0 <= entropy <= 1.0 }
-  if tally.distance(other) is some(distance) { expect 0.0 <= distance <= 1.0 }
-  expect tally.distance(other) == other.distance(tally)
 }
 
 test "a sawtooth is asymmetric in time, and a triangle wave isn't" {

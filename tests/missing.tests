@@ -1,3 +1,5 @@
+// When a pattern that hasn't occurred is called meaningful.
+
 import random
 import updown { Length, Odds, Pattern, Summary }
 import /test/support/listing { listed }

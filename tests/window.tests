@@ -1,3 +1,5 @@
+// A window counts just its latest places as it slides.
+
 import random
 import updown { Pattern, Spacing, Summary, Width, Window }
 import /test/support/listing { listed }

@@ -1,3 +1,5 @@
+// Joined summaries are the summary of one pass, and a join that's refused changes nothing.
+
 import random
 import updown { Mismatch, Spacing, Summary }
 import /test/support/listing { listed }
@@ -69,6 +71,18 @@ test "a long series with wide spacings joins from chunks of all sizes" {
   expect_counts(summary, places)
 }
 
+test "two million readings have their known counts, in one pass or in chunks" {
+  // A spacing of 4,001 is one more than a whole number of cycles, so it sees the same shapes as 1.
+  sawtooth = List.filled_by(2_000_002, i => i % 4)
+  one_pass = Summary.of(sawtooth, 3, [1, 4_001])
+  expect one_pass.tallies[0].counts() == [1_000_000, 0, 0, 500_000, 500_000, 0]
+  expect one_pass.tallies[1].counts() == [996_000, 0, 0, 498_000, 498_000, 0]
+
+  var joined = Summary<Int>.new(3, [1, 4_001])
+  for chunk in sawtooth.chunks(70_001) { joined.join(Summary.of(chunk, 3, [1, 4_001])) }
+  expect joined.tallies == one_pass.tallies
+}
+
 // The README warns of this.
 test "a chunk that's joined twice counts twice, and its own summary stays as it was" {
   chunk = Summary.of([1, 3, 2], 3, [1])
@@ -86,6 +100,13 @@ test "a join with another length or other spacings fails, and changes nothing" {
   expect summary.join(Summary.of([5, 6], 3, [2, 1])) fails Mismatch {}
   summary.push(0)
   expect_counts(summary, [1, 3, 2, 4, 0])
+}
+
+test "with no spacings there are no counts to mix up, so any lengths join" {
+  var summary = Summary.of([1, 2], 3, [])
+  summary.join(Summary.of([3], 4, []))
+  expect summary.readings == 3
+  expect summary.join(Summary.of([4], 3, [1])) fails Mismatch {}
 }
 
 expect "{Mismatch {}}" == "summaries can only be joined if they have the same length and spacings"

@@ -1,3 +1,5 @@
+// The separate summary that `Window.summary` makes of what a window holds.
+
 import updown { Spacing, Window }
 import /test/support/listing { listed }
 import ./helpers {
