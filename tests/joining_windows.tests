@@ -1,3 +1,5 @@
+// The rules for joining windows, each with its tests.
+
 import sim
 import tasks
 import updown { Spacing, Window, WindowMismatch }
@@ -5,6 +7,8 @@ import /test/support/listing { listed }
 import ./helpers {
   Level, ShortLength, ShortSpacing, ShortWidth, expect_counts, expect_window, slide, with_gaps,
 }
+
+// Rule: a join gives the window of one pass, at the earlier window's width.
 
 test "joined windows are the window of one pass, even if a later one has let places go" {
   chunks: List<List<Int>> = if each(true, false) {
@@ -80,66 +84,7 @@ test "windows with no spacings still join their places" {
   expect summary.readings == 3 and summary.gaps == 1 and summary.tallies.is_empty()
 }
 
-test "width that's yet to be filled costs a join nothing" {
-  huge = each(1_000_000_000_000, Int.max_value())
-  var narrow = Window.of([1, 2], 3, [1], 3), wide = Window.of([1, 2], 3, [1], huge)
-  narrow.join(Window.of([5, 4, 3], 3, [1], huge))
-  expect narrow.departed == 2 and listed(narrow.tallies[0]) == "210: 1"
-
-  wide.join(Window.of([5, 4, 3], 3, [1], 3))
-  expect wide.readings == 5 and wide.departed == 0
-  expect listed(wide.tallies[0]) == "012: 1, 021: 1, 210: 1"
-}
-
-// One pass would hold 2, 9, 3, 4, 5, but the 9 is gone. Without it, 2, 3, 4 would pass for a group.
-test "a narrower window that has let a place go is refused, and changes nothing" {
-  places: List<Int?> = each([1, 2], [], [1, 2, none], [6, 7, 8, 0, 1, 2])
-  var window = slide(places, 3, [1], 5)
-  expect window.join(Window.of([9, 3, 4, 5], 3, [1], 3)) fails WindowMismatch {}
-  expect window.join(slide([none, 3, 4, 5], 3, [1], 3)) fails WindowMismatch {}
-  expect_window(window, places, 3, [1])
-
-  window.join(Window.of([9, 3, 4, 5], 3, [1], 4))
-  expect_window(window, places + [9, 3, 4, 5], 3, [1])
-}
-
-test "even an empty window refuses a narrower one that has let a place go" {
-  var window = Window<Int>.new(3, [1], 5)
-  expect window.join(Window.of([10, 6, 11, 3], 3, [1], 3)) fails WindowMismatch {}
-  expect window.readings == 0 and window.gaps == 0 and window.departed == 0
-  expect_window(window, [], 3, [1])
-}
-
-test "another length or spacing is still a mismatch when the widths differ" {
-  var window = Window.of([4, 7, 9], 3, [1], 5)
-  expect window.join(Window.of([10, 6], 4, [1], 6)) fails WindowMismatch {}
-  expect window.join(Window.of([10, 6], 3, [2], 6)) fails WindowMismatch {}
-  expect window.width == 5 and window.readings == 3 and listed(window.tallies[0]) == "012: 1"
-}
-
-test "a join with another length or other spacings fails, and changes nothing" {
-  var window = Window.of([4, 7, 9, 10, 6, 11, 3], 3, [1], 5)
-  expect window.join(Window.of([5, 6], 4, [1], 5)) fails WindowMismatch {}
-  expect window.join(Window.of([5, 6], 3, [2], 5)) fails WindowMismatch {}
-  expect window.join(Window.of([5, 6], 3, [1, 1], 5)) fails WindowMismatch {}
-  expect_window(window, [4, 7, 9, 10, 6, 11, 3], 3, [1])
-  window.push(0)
-  expect_window(window, [4, 7, 9, 10, 6, 11, 3, 0], 3, [1])
-  window.join(Window.of([5, 6], 3, [1], 6))
-  expect_window(window, [4, 7, 9, 10, 6, 11, 3, 0, 5, 6], 3, [1])
-}
-
-test "the order of the spacings matters to a join, and so does the length if there are none" {
-  var window = Window.of([1], 3, [1, 2], 5), bare = Window.of([1], 3, [], 5)
-  expect window.join(Window.of([2], 3, [2, 1], 5)) fails WindowMismatch {}
-  expect bare.join(Window.of([2], 4, [], 5)) fails WindowMismatch {}
-}
-
-expect "{WindowMismatch {}}"
-  == "windows can only be joined if they have the same length and spacings, "
-    + "and the later one is at least as wide or has let no places go"
-
-test "a series can be cut at any two points, and its windows joined in either order" {
+test "it doesn't matter which two of three windows are joined first, wherever the cuts are" {
   places: List<Int?> = [3, 1, 4, 1, 5, 9, 2, none, 6, 5, 3, 5, 8, 9, 7, 9, 3, none, 2]
   width = each(1, 3, 7, 13, 19, 20)
   second = each(0..=places.size)
@@ -158,16 +103,24 @@ test "a series can be cut at any two points, and its windows joined in either or
   expect_window(left, places, 3, [1, 2])
 }
 
-type Step = push(Level) | gap | join_after(List<Level>) | join_before(List<Level>) | join_itself
+type Step =
+  | push(Level)
+  | gap
+  | join_after(List<Level>, ShortWidth)
+  | join_before(List<Level>, ShortWidth)
+  | join_itself
 
-test "any mix of pushes and joins leaves the window of one pass" (
+test "any mix of pushes and joins, at one width or at several, leaves the window of one pass" (
   steps: [Step; 8],
   length: ShortLength,
   spacing: ShortSpacing,
-  width: ShortWidth,
+  first_width: ShortWidth,
 ) {
+  // Drawn widths are seldom equal, so the steps also run with every chunk at the first width.
+  has_one_width = each(true, false)
   spacings: List<Spacing> = [spacing, 1]
-  var window = Window<Int>.new(length, spacings, width), places = List<Int?>()
+  var width = first_width, places = List<Int?>()
+  var window = Window<Int>.new(length, spacings, width)
   for step in steps {
     match step {
       :push(level) => {
@@ -178,14 +131,16 @@ test "any mix of pushes and joins leaves the window of one pass" (
         window.push_gap()
         places.push(none)
       }
-      :join_after(levels) => {
-        window.join(slide(with_gaps(levels), length, spacings, width))
-        places += with_gaps(levels)
+      :join_after(levels, drawn_width) => {
+        chunk = with_gaps(levels)
+        later = slide(chunk, length, spacings, if has_one_width { width } else { drawn_width })
+        if join_chunk(edit window, later, chunk) { places += chunk }
       }
-      :join_before(levels) => {
-        later = replace(edit window, slide(with_gaps(levels), length, spacings, width))
-        window.join(later)
-        places = with_gaps(levels) + places
+      :join_before(levels, drawn_width) => {
+        chunk = with_gaps(levels)
+        if not has_one_width { width = drawn_width }
+        later = replace(edit window, slide(chunk, length, spacings, width))
+        places = if join_chunk(edit window, later, places) { chunk + places } else { chunk }
       }
       :join_itself => {
         window.join(copy window)
@@ -193,16 +148,17 @@ test "any mix of pushes and joins leaves the window of one pass" (
       }
     }
 
+    expect window.width == width
     expect_window(window, places, length, spacings)
     expect_counts(window.summary(), places.last_items(width))
   }
 }
 
-// Joins the window of a chunk, which may only be refused if one pass ends with a place that it has
-// lost. Returns whether it was joined.
+// Joins the window of a chunk, which has to be refused just if one pass ends with a place that the
+// later window has no room for. Returns whether it was joined.
 fn join_chunk(edit window: Window<Int>, later: Window<Int>, chunk: [Int?]) -> Bool {
   needed = chunk.last_items(window.width)
-  if needed.size > later.readings + later.gaps {
+  if needed.size > later.width {
     expect window.join(later) fails WindowMismatch {}
     return false
   }
@@ -211,7 +167,21 @@ fn join_chunk(edit window: Window<Int>, later: Window<Int>, chunk: [Int?]) -> Bo
   true
 }
 
-test "a series can be cut anywhere, and its windows joined at any two widths" {
+// Rule: a narrower window that has let places go is refused, and the join changes nothing.
+
+// One pass would hold 2, 9, 3, 4, 5, but the 9 is gone. Without it, 2, 3, 4 would pass for a group.
+test "a narrower window that has let a place go is refused, whatever it's joined onto" {
+  places: List<Int?> = each([1, 2], [], [1, 2, none], [6, 7, 8, 0, 1, 2])
+  chunk: List<Int?> = each([9, 3, 4, 5], [none, 3, 4, 5], [10, 6, 11, 3])
+  var window = slide(places, 3, [1], 5)
+  expect window.join(slide(chunk, 3, [1], 3)) fails WindowMismatch {}
+  expect_window(window, places, 3, [1])
+
+  window.join(slide(chunk, 3, [1], 4))
+  expect_window(window, places + chunk, 3, [1])
+}
+
+test "at any two widths, a join is refused just if one pass would hold a place that's gone" {
   places: List<Int?> = [3, 1, 4, 1, 5, 9, 2, none, 6, 5, 3, 5, 8]
   width = each(1..=14)
   later_width = each(1..=14)
@@ -224,40 +194,49 @@ test "a series can be cut anywhere, and its windows joined at any two widths" {
   expect_window(later, places[cut..], 3, [1, 2])
 }
 
-type MixedStep = push(Level) | after(List<Level>, ShortWidth) | before(List<Level>, ShortWidth)
+// Rule: another length or other spacings are refused, and the join changes nothing.
 
-test "any mix of pushes and joins of different widths leaves the window of one pass" (
-  steps: [MixedStep; 8],
-  length: ShortLength,
-  spacing: ShortSpacing,
-  first_width: ShortWidth,
-) {
-  spacings: List<Spacing> = [spacing, 1]
-  var width = first_width, places = List<Int?>()
-  var window = Window<Int>.new(length, spacings, width)
-  for step in steps {
-    match step {
-      :push(level) => {
-        window.push(level)
-        places.push(level)
-      }
-      :after(levels, later_width) => {
-        chunk = with_gaps(levels)
-        later = slide(chunk, length, spacings, later_width)
-        if join_chunk(edit window, later, chunk) { places += chunk }
-      }
-      :before(levels, earlier_width) => {
-        chunk = with_gaps(levels)
-        later = replace(edit window, slide(chunk, length, spacings, earlier_width))
-        places = if join_chunk(edit window, later, places) { chunk + places } else { chunk }
-        width = earlier_width
-      }
-    }
+test "another length, spacing, number or order of spacings is refused, at any width" {
+  (places, spacings, later): (List<Int?>, List<Spacing>, Window<Int>) = each(
+    ([4, 7, 9, 10, 6, 11, 3], [1], Window.of([5, 6], 4, [1], 5)),
+    ([4, 7, 9, 10, 6, 11, 3], [1], Window.of([5, 6], 3, [2], 5)),
+    ([4, 7, 9, 10, 6, 11, 3], [1], Window.of([5, 6], 3, [1, 1], 5)),
+    ([1], [1, 2], Window.of([2], 3, [2, 1], 5)),
+    // The widths differ too.
+    ([4, 7, 9], [1], Window.of([10, 6], 4, [1], 6)),
+    ([4, 7, 9], [1], Window.of([10, 6], 3, [2], 6)),
+    // The length matters even with no spacings.
+    ([1], [], Window.of([2], 4, [], 5)),
+  )
 
-    expect window.width == width
-    expect_window(window, places, length, spacings)
-    expect_counts(window.summary(), places.last_items(width))
-  }
+  var window = slide(places, 3, spacings, 5)
+  expect window.join(later) fails WindowMismatch {}
+  expect window.width == 5
+  expect_window(window, places, 3, spacings)
+  expect_counts(window.summary(), places.last_items(5))
+
+  window.push(0)
+  expect_window(window, places + [0], 3, spacings)
+  window.join(Window.of([5, 6], 3, spacings, 6))
+  expect_window(window, places + [0, 5, 6], 3, spacings)
+}
+
+expect "{WindowMismatch {}}"
+  == "windows can only be joined if they have the same length and spacings, "
+    + "and the later one is at least as wide or has let no places go"
+
+// Rule: a join's work only grows with the later window's places that it keeps.
+// test/join_work.stet and test/newest_places.stet time this too.
+
+test "width that's yet to be filled costs a join nothing" {
+  huge = each(1_000_000_000_000, Int.max_value())
+  var narrow = Window.of([1, 2], 3, [1], 3), wide = Window.of([1, 2], 3, [1], huge)
+  narrow.join(Window.of([5, 4, 3], 3, [1], huge))
+  expect narrow.departed == 2 and listed(narrow.tallies[0]) == "210: 1"
+
+  wide.join(Window.of([5, 4, 3], 3, [1], 3))
+  expect wide.readings == 5 and wide.departed == 0
+  expect listed(wide.tallies[0]) == "012: 1, 021: 1, 210: 1"
 }
 
 // This runs out of time if a join goes through the places of the window that it's joined onto.
@@ -272,6 +251,8 @@ test "many small chunks can be joined onto both a narrow window and a wide one" 
   expect narrow.departed == 299_995 and listed(narrow.tallies[0]) == "012: 3"
   expect wide.departed == 100_000 and listed(wide.tallies[0]) == "012: 199998"
 }
+
+// Rule: the places that have left are counted as far as an Int goes.
 
 // The window of 1, 2, 3, 4 over and over, which each join makes twice as long.
 fn doubled(times: Int) -> Window<Int> {
