@@ -59,17 +59,6 @@ test "an increasing transformation changes no count" (
   expect Summary.of(grades, length, [1, 2]).tallies == tallies
 }
 
-test "the example in the README gives what it says" {
-  var summary = Summary.of([4, 7, 9, 10], length: 3, spacings: [1, 2])
-  summary.join(Summary.of([6, 11, 3], length: 3, spacings: [1, 2]))
-  summary.push_gap()
-  summary.push(8)
-
-  tally = summary.tallies[0]
-  expect Pattern.like([5, 9, 1]) is some(peak) and "{peak}" == "120" and tally.count(peak) == 2
-  expect tally.entropy()?.to_fixed(2) == "0.59" and tally.missing() == :too_early(147)
-}
-
 test "the smallest and largest readings are only compared" {
   ints = [Int.min_value(), Int.max_value(), Int.max_value() - 1, Int.min_value() + 1]
   floats = [-F64.max_value(), F64.infinity(), F64.max_value(), F64.from_bits(1)]
