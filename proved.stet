@@ -187,6 +187,8 @@ fn joining_matches_one_pass<T: Ordered + Copy + Owned>(
   var joined = Summary<T>.new(length, spacings), values = List<T>()
   for chunk in chunks {
     invariant identical(joined.series.items, values.map(value => as_place(value)))
+
+    // This is why no join is refused.
     invariant joined.layout() == spacings.map(spacing => (length, spacing))
 
     joined.join(Summary.of(chunk, length, spacings))

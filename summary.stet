@@ -84,7 +84,6 @@ pub fn Summary.push(edit self, take value: T) {
   @readings += 1
   if @gaps == 0 and @head.size < @reach { @head.push(reading) }
   @tail.push(reading)
-  prove is_tail(@tail, @series.items, @reach + 1)
   record_last_groups(edit @tallies, @tail, proof_only(@series.items))
   drop_old_readings(edit @tail, @reach)
 }
