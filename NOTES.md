@@ -26,7 +26,6 @@
 - In a caller's claims, `series` holds each value inside a `Reading`, as its field `value`.
 - Gaps in a row each add one to `gaps`, as do gaps at either end.
 - An infinity is an ordinary reading, and 0.0 ties with -0.0.
-- A tie is any two equal readings in a group, even if they aren't neighbors.
 - A step goes from one of a group's readings to its next, and counts once for each group that it's in.
 - The list of spacings may be empty or have repeats. It gets one tally for each entry.
 - Two summaries with no spacings can be joined even if their lengths differ, since they have no counts.

@@ -59,6 +59,19 @@ test "an increasing transformation changes no count" (
   expect Summary.of(grades, length, [1, 2]).tallies == tallies
 }
 
+data Sample { gear: Int, speed: F64 }
+
+// The README suggests this for a type that can't be a reading.
+test "a tuple can stand in for a record, and ranks by one field after another" {
+  samples = [
+    Sample { gear: 1, speed: 9.0 },
+    Sample { gear: 2, speed: 4.0 },
+    Sample { gear: 2, speed: 3.0 },
+  ]
+
+  expect "{tally_of(samples.map(sample => (sample.gear, sample.speed)), 3).seen()}" == "[021]"
+}
+
 test "the smallest and largest readings are only compared" {
   ints = [Int.min_value(), Int.max_value(), Int.max_value() - 1, Int.min_value() + 1]
   floats = [-F64.max_value(), F64.infinity(), F64.max_value(), F64.from_bits(1)]
